@@ -1,0 +1,69 @@
+// How a picker gets from bay to bay. This knows the floor, and nothing of zones or the route sheet.
+import ./floor { Aisle, Bay, Depth, Spot, back_lane, dock, front_lane }
+
+// The length of a straight stretch, which runs either along the floor or across it.
+fn gap(from: Spot, to: Spot) -> Int { (from.x - to.x).abs() + (from.y - to.y).abs() }
+
+// A picker can walk straight down an aisle or along a cross lane. Racks are in the way elsewhere.
+spec fn is_clear(from: Spot, to: Spot) -> Bool {
+  is_down_aisle = from.x == to.x and any aisle: Aisle { aisle.x == from.x }
+  is_along_lane = from.y == to.y and (from.y == front_lane or from.y == back_lane)
+  is_down_aisle or is_along_lane
+}
+
+// The way from one stop to the next, in three straight stretches: to the depth `crossing`, across,
+// and on to the stop. Within one aisle, the first two have no length.
+pub data Leg { from: Spot, to: Spot, crossing: Depth }
+
+fn Leg.first_corner(self) -> Spot { Spot { x: @from.x, y: @crossing } }
+fn Leg.second_corner(self) -> Spot { Spot { x: @to.x, y: @crossing } }
+
+pub fn Leg.spots(self) -> [Spot; 4] { [@from, @first_corner(), @second_corner(), @to] }
+
+pub fn Leg.metres(self) -> Int {
+  [start, first, second, end] = @spots()
+  gap(start, first) + gap(first, second) + gap(second, end)
+}
+
+// Changes aisle by whichever cross lane is shorter, and by the front one in a tie.
+fn shortest_leg(from: Spot, to: Spot) -> Leg {
+  if from.x == to.x { return Leg { from, to, crossing: from.y } }
+  by_front = Leg { from, to, crossing: front_lane }
+  by_back = Leg { from, to, crossing: back_lane }
+  if by_front.metres() <= by_back.metres() { by_front } else { by_back }
+}
+
+// The walk from the dock to each of these bays in turn, and back to the dock.
+pub fn round_trip(bays: [Bay]) -> List<Leg> {
+  claim result.size == bays.size + 1
+  claim result[0].from == dock and result[bays.size].to == dock
+  claim every i in 0..bays.size {
+    result[i].to == bays[i].spot() and result[i + 1].from == bays[i].spot()
+  }
+
+  claim every leg in result { leg == shortest_leg(leg.from, leg.to) }
+
+  // The picker is never sent through a rack.
+  claim every leg in result {
+    every i in 0..3 { is_clear(leg.spots()[i], leg.spots()[i + 1]) }
+  }
+
+  List.filled_by(bays.size + 1, i => {
+    from = if i == 0 { dock } else { bays[i - 1].spot() }
+    to = if i == bays.size { dock } else { bays[i].spot() }
+    shortest_leg(from, to)
+  })
+}
+
+spec fn length(path: [Spot]) -> Int {
+  if path.size < 2 { 0 } else { gap(path[0], path[1]) + length(path[1..]) }
+}
+
+// No path that keeps out of the racks is shorter than the leg, however many turns it takes.
+pub proof fn no_way_is_shorter(path: [Spot]) {
+  require path.size > 0
+  require every i in 1..path.size { is_clear(path[i - 1], path[i]) }
+  claim shortest_leg(path[0], path[path.size - 1]).metres() <= length(path)
+
+  if path.size > 1 { no_way_is_shorter(path[1..]) }
+}
