@@ -1,0 +1,195 @@
+// The route sheet: zones that hold aisles that hold bays, each in the order that it's visited.
+// It has no positions, so no rearranging can move a rack.
+import ./floor { Aisle, Bay }
+
+// A zone is only a heading on the sheet, and any aisle can be put under it.
+pub table Zone | title: Str {
+  blue         | "Blue zone"
+  green        | "Green zone"
+  amber        | "Amber zone"
+}
+
+pub type Branch = zone(Zone) | aisle(Aisle) | bay(Bay)
+
+// The branch goes under `into`, or to the top level, with `at` others before it there. If there
+// are fewer than that, it goes last.
+pub data Move { branch: Branch, into: Branch?, at: Size }
+
+pub type Refusal = bay_leaves_aisle(Bay) | aisle_outside_zone(Aisle) | nested_zone(Zone)
+
+spec fn once_if(is_listed: Bool) -> Int {
+  if is_listed { 1 } else { 0 }
+}
+
+// `zone_aisles` has a list for each of `Zone.all`, and `aisle_bays` one for each of `Aisle.all`.
+pub type Sheet {
+  pub readonly zones: List<Zone>,
+  zone_aisles: [List<Aisle>; 3],
+  aisle_bays: [List<Bay>; 6],
+}
+  claim every zone: Zone { @zones.count_of(zone) == 1 }
+  claim every aisle: Aisle { @zone_aisles.sum(aisles => aisles.count_of(aisle)) == 1 }
+  // Every bay is listed once under its own aisle, and under no other.
+  claim every aisle: Aisle {
+    every bay: Bay {
+      @aisle_bays[Int(aisle)].count_of(bay) == once_if(bay.aisle == aisle)
+    }
+  }
+
+// The sheet before any changes: the aisles from A to F, each walked from the front.
+pub fn Sheet.original() -> Sheet {
+  Sheet {
+    zones: [:blue, :green, :amber],
+    zone_aisles: [[:a, :b], [:c, :d], [:e, :f]],
+    aisle_bays: [
+      [:a1, :a2, :a3, :a4],
+      [:b1, :b2, :b3, :b4],
+      [:c1, :c2, :c3, :c4],
+      [:d1, :d2, :d3, :d4],
+      [:e1, :e2, :e3, :e4],
+      [:f1, :f2, :f3, :f4],
+    ],
+  }
+}
+
+pub fn Sheet.aisles_in(self, zone: Zone) -> [Aisle] { @zone_aisles[Int(zone)] }
+pub fn Sheet.bays_in(self, aisle: Aisle) -> [Bay] { @aisle_bays[Int(aisle)] }
+
+pub fn Sheet.zone_of(self, aisle: Aisle) -> Zone {
+  claim every zone: Zone { @aisles_in(zone).count_of(aisle) == once_if(zone == result) }
+
+  Zone.all.first_where(zone => @aisles_in(zone).has(aisle)) else panic("every aisle has a zone")
+}
+
+// The aisles, from the top of the sheet to the bottom.
+pub fn Sheet.aisles(self) -> List<Aisle> {
+  claim every aisle: Aisle { result.count_of(aisle) == 1 }
+
+  prove every aisle: Aisle {
+    @zones.flat_map(zone => @aisles_in(zone)).count_of(aisle) == 1
+  } by {
+    aisle_comes_with_its_zone(self, @zones, aisle)
+  }
+
+  @zones.flat_map(zone => @aisles_in(zone))
+}
+
+// The bays, from the top of the sheet to the bottom.
+pub fn Sheet.route(self) -> List<Bay> {
+  // However the sheet is arranged, no bay is missed or visited twice.
+  claim every bay: Bay { result.count_of(bay) == 1 }
+
+  aisles = @aisles()
+  prove every bay: Bay { aisles.flat_map(aisle => @bays_in(aisle)).count_of(bay) == 1 } by {
+    bay_comes_with_its_aisle(self, aisles, bay)
+  }
+
+  aisles.flat_map(aisle => @bays_in(aisle))
+}
+
+proof fn aisle_comes_with_its_zone(sheet: Sheet, zones: [Zone], aisle: Aisle) {
+  claim zones.flat_map(zone => sheet.aisles_in(zone)).count_of(aisle)
+    == zones.count_of(sheet.zone_of(aisle))
+
+  if zones.size > 0 {
+    aisle_comes_with_its_zone(sheet, zones[..zones.size - 1], aisle)
+  }
+}
+
+proof fn bay_comes_with_its_aisle(sheet: Sheet, aisles: [Aisle], bay: Bay) {
+  claim aisles.flat_map(aisle => sheet.bays_in(aisle)).count_of(bay) == aisles.count_of(bay.aisle)
+
+  if aisles.size > 0 {
+    bay_comes_with_its_aisle(sheet, aisles[..aisles.size - 1], bay)
+  }
+}
+
+spec fn keeps_outline(move: Move) -> Bool {
+  match move.branch {
+    :zone(_) => move.into is none
+    :aisle(_) => move.into is some(:zone(_))
+    :bay(bay) => move.into == Branch.aisle(bay.aisle)
+  }
+}
+
+// The item is at `at`, or last, and the others are in the order that they had.
+spec fn is_placed<T: Equal + Copy>(after: [T], before: [T], item: T, at: Int) -> Bool {
+  after.get(min(at, after.size - 1)) == item
+    and after.filter(other => other != item) == before.filter(other => other != item)
+}
+
+// The branch is where it was sent, and nothing else has changed places.
+spec fn is_after_move(after: Sheet, before: Sheet, move: Move) -> Bool {
+  match move.branch {
+    :zone(zone) => is_placed(after.zones, before.zones, zone, move.at)
+      and after.zone_aisles == before.zone_aisles
+      and after.aisle_bays == before.aisle_bays
+    :aisle(aisle) => after.zones == before.zones
+      and after.aisle_bays == before.aisle_bays
+      and every zone: Zone {
+        if move.into == Branch.zone(zone) {
+          is_placed(after.aisles_in(zone), before.aisles_in(zone), aisle, move.at)
+        } else {
+          after.aisles_in(zone) == before.aisles_in(zone).filter(other => other != aisle)
+        }
+      }
+    :bay(bay) => after.zones == before.zones
+      and after.zone_aisles == before.zone_aisles
+      and is_placed(after.bays_in(bay.aisle), before.bays_in(bay.aisle), bay, move.at)
+      and every other: Aisle {
+        other == bay.aisle or after.bays_in(other) == before.bays_in(other)
+      }
+  }
+}
+
+pub fn Sheet.move(edit self, move: Move) {
+  claim succeeds == keeps_outline(move)
+  claim if fails { identical(self, old self) } else { is_after_move(self, old self, move) }
+
+  match move.branch {
+    :zone(zone) => {
+      if move.into is not none { fail Refusal.nested_zone(zone) }
+      @zones = placed(@zones, zone, move.at)
+    }
+    :aisle(aisle) => {
+      some(:zone(zone)) = move.into else fail Refusal.aisle_outside_zone(aisle)
+      for edit aisles in @zone_aisles { aisles.retain(other => other != aisle) }
+      @zone_aisles[Int(zone)] = placed(@zone_aisles[Int(zone)], aisle, move.at)
+    }
+    :bay(bay) => {
+      if move.into != Branch.aisle(bay.aisle) { fail Refusal.bay_leaves_aisle(bay) }
+      @aisle_bays[Int(bay.aisle)] = placed(@aisle_bays[Int(bay.aisle)], bay, move.at)
+    }
+  }
+}
+
+fn placed<T: Key + Copy + Owned>(items: [T], item: T, at: Size) -> List<T> {
+  claim is_placed(result, items, item, at)
+  claim every other: T {
+    result.count_of(other) == if other == item { 1 } else { items.count_of(other) }
+  }
+
+  var others = items.filter(other => other != item)
+  others.insert(min(at, others.size), item)
+  others
+}
+
+pub fn Sheet.reverse(edit self, aisle: Aisle) {
+  claim @bays_in(aisle) == (old self).bays_in(aisle).reversed()
+  claim every other: Aisle {
+    other == aisle or @bays_in(other) == (old self).bays_in(other)
+  }
+
+  claim @zones == old @zones and @zone_aisles == old @zone_aisles
+
+  @aisle_bays[Int(aisle)].reverse()
+}
+
+pub fn Sheet.reversed(take self, aisle: Aisle) -> Sheet {
+  @reverse(aisle)
+  self
+}
+
+pub proof fn reversing_twice_restores(sheet: Sheet, aisle: Aisle) {
+  claim identical(sheet.reversed(aisle).reversed(aisle), sheet)
+}
