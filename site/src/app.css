@@ -1,0 +1,29 @@
+.masthead {
+  display: flex;
+  flex-wrap: wrap;
+  align-items: center;
+  justify-content: space-between;
+  gap: 0.75rem 2rem;
+  padding: 0.7rem max(1.25rem, 50vw - 46.75rem);
+  background: var(--ink);
+  color: var(--paper);
+  border-bottom: 6px solid;
+  border-image: repeating-linear-gradient(-45deg, var(--safety-yellow) 0 12px, var(--ink) 12px 24px) 6;
+}
+
+h1 { font-size: 1.7rem; color: var(--safety-yellow) }
+.masthead p { margin: 0; color: inherit }
+
+.desk {
+  display: grid;
+  grid-template-columns: 29rem minmax(0, 1fr);
+  align-items: start;
+  gap: 1.25rem;
+  max-width: 96rem;
+  margin: auto;
+  padding: 1rem 1.25rem;
+}
+
+@media (max-width: 62rem) {
+  .desk { grid-template-columns: minmax(0, 1fr); padding: 1rem 0.5rem }
+}

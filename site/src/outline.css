@@ -1,0 +1,33 @@
+/* The sheet is paper on a clipboard. */
+.route-sheet {
+  position: relative;
+  display: flex;
+  flex-direction: column;
+  background: var(--paper);
+  border: 7px solid #a57b4f;
+  border-radius: 12px;
+  box-shadow: 0 2px 8px #0003;
+}
+
+.route-sheet::before {
+  content: "";
+  position: absolute;
+  top: -13px;
+  left: calc(50% - 3.5rem);
+  width: 7rem;
+  height: 19px;
+  border-radius: 8px 8px 3px 3px;
+  background: linear-gradient(#e4e7ea, #98a0a8);
+  box-shadow: 0 1px 3px #0006;
+}
+
+header { display: flex; align-items: center; padding: 0.8rem 0.75rem 0.4rem }
+h2 { margin-inline-end: auto }
+
+.route-sheet :global(.tree) { min-height: 0; border: 0; border-radius: 0; background: none }
+.route-sheet :global(.tree-row) { border-radius: 0; box-shadow: inset 0 -1px var(--rule) }
+.route-sheet :global(.tree-text) { flex: 1; overflow: visible }
+
+@media screen and (width > 62rem) {
+  .route-sheet { position: sticky; top: 1rem; max-height: max(30rem, 100dvh - 7.5rem) }
+}
