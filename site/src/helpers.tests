@@ -11,3 +11,21 @@ pub fn open_page() -> BrowserTab {
 pub fn line(id: Str) -> Text { css("[data-branch={id}]") }
 
 pub fn line_text(tab: BrowserTab, id: Str) -> Text { tab.texts(line(id)).join("|") }
+
+// The sheet in brief, such as "Blue AB Green CD Amber EF".
+pub fn aisle_order(tab: BrowserTab) -> Text {
+  names = tab.texts(css(".line .zone-name, .line b")).map(text => {
+    if text.starts_with("Aisle ") { Text(text[6..7]) } else { " {text.cut(' ').0} " }
+  })
+
+  names.join("").words().list().join(" ")
+}
+
+pub fn first_bays(tab: BrowserTab) -> Text { tab.texts(css(".line .bay-code"))[..4].join(" ") }
+
+pub fn notice(tab: BrowserTab) -> Text { tab.texts(css(".notice")).join("|") }
+
+pub fn reverse_aisle(tab: BrowserTab, id: Str) {
+  tab.click(line(id))
+  tab.click("Reverse")
+}

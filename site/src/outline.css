@@ -27,6 +27,11 @@ h2 { margin-inline-end: auto }
 .route-sheet :global(.tree) { min-height: 0; border: 0; border-radius: 0; background: none }
 .route-sheet :global(.tree-row) { border-radius: 0; box-shadow: inset 0 -1px var(--rule) }
 .route-sheet :global(.tree-text) { flex: 1; overflow: visible }
+.route-sheet :global(.tree-row[aria-selected=true]) { background: var(--highlight); color: inherit; font-weight: inherit }
+
+footer { padding: 0.5rem 0.75rem; border-top: 2px solid var(--ink); background: var(--paper) }
+.notice { min-height: 2lh; margin: 0; align-content: center; font-size: 0.82rem }
+.notice .stamp { display: inline-block }
 
 @media screen and (width > 62rem) {
   .route-sheet { position: sticky; top: 1rem; max-height: max(30rem, 100dvh - 7.5rem) }

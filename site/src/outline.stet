@@ -2,6 +2,7 @@
 import extra/tree_view
 import extra/viewers/trees
 import ./branches
+import ./move_bar { MoveBar }
 import ./outline_rows { BranchText }
 import ./planner
 import ./sheet { Branch, Sheet }
@@ -20,10 +21,16 @@ fn branch_at(id: Str) -> Branch { branches.from_id(id) else panic("every row is 
 
 pub view Outline() {
   live content = trees.from_items(items_under(planner.current, none))
-  live tree = tree_view.tree(@content)
+  live tree = tree_view.tree(
+    @content,
+    selected: branches.id_of(planner.selected),
+    selects_branches: true,
+    on.select: planner.select(branch_at(value)),
+  )
 
   <section class="route-sheet" aria-labelledby="sheet-title">
     <header><h2 id="sheet-title">"Route sheet"</h2></header>
+    <MoveBar/>
     <tree_view.Rows tree={@tree} label="Zones, aisles and bays">
       view row(row) {
         <tree_view.TreeRow tree={@tree} row={row}>
@@ -31,5 +38,17 @@ pub view Outline() {
         </tree_view.TreeRow>
       }
     </tree_view.Rows>
+    <footer><NoticeLine/></footer>
   </section>
+}
+
+view NoticeLine() {
+  <p class="notice" role="status">
+    if planner.notice is some(notice) {
+      if notice.is_refusal { <span class="stamp">"Refused"</span> " " }
+      {notice.text}
+    } else {
+      "Drag a zone, an aisle or a bay, or select it and use the buttons."
+    }
+  </p>
 }

@@ -1,6 +1,36 @@
 // The sheet that's being edited, and what follows from it.
+import ./changes { Change }
 import ./picking
-import ./sheet { Sheet }
+import ./sheet { Branch, Sheet }
+
+// What came of the last thing that was tried.
+pub data Notice { text: Text, is_refusal: Bool = false }
 
 pub var current = Sheet.original()
+pub var selected = Branch.aisle(:a)
+pub var notice: Notice? = none
+
 pub live totes = picking.pick_all(@current)
+
+pub fn select(branch: Branch) { @selected = branch }
+
+pub fn make(change: Change) {
+  after = changes.applied(@current, change) catch refusal {
+    @notice = Notice {
+      text: "{changes.explain(refusal)} The sheet is unchanged.",
+      is_refusal: true,
+    }
+
+    return
+  }
+
+  if after == @current { return }
+  effect = changes.describe_effect(picking.score(@current), picking.score(after))
+  @notice = Notice { text: "{changes.describe(change, after)}: {effect}." }
+  @selected = match change {
+    :move(move) => move.branch
+    :reverse(aisle) => :aisle(aisle)
+  }
+
+  @current = after
+}

@@ -1,0 +1,18 @@
+.move-bar {
+  display: flex;
+  flex-wrap: wrap;
+  align-items: center;
+  gap: 0.3rem;
+  padding: 0.4rem 0.75rem;
+  background: var(--highlight);
+  border-block: 2px solid var(--ink);
+}
+
+b { min-width: 5.2rem }
+b::first-letter { text-transform: uppercase }
+
+@media (max-width: 30rem) {
+  .move-bar { padding-inline: 0.5rem }
+  .move-bar :global(button svg) { display: none }
+  b { min-width: 3.5rem }
+}
