@@ -18,8 +18,6 @@
   --highlight: #fff0b8;
 }
 
-body { background: var(--concrete); color: var(--ink) }
-
 h1, h2 { margin: 0; text-transform: uppercase; letter-spacing: 0.04em }
 h2 { font-size: 1.25rem }
 

@@ -1,3 +1,5 @@
+main { min-height: 100dvh; background: var(--concrete); color: var(--ink) }
+
 .masthead {
   display: flex;
   flex-wrap: wrap;

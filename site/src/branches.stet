@@ -36,6 +36,12 @@ pub fn title_of(branch: Branch) -> Text {
   }
 }
 
+pub table depth_of(branch: Branch) -> Int {
+  :zone(_)  => 0
+  :aisle(_) => 1
+  :bay(_)   => 2
+}
+
 pub fn parent_of(sheet: Sheet, branch: Branch) -> Branch? {
   match branch {
     :zone(_) => none
@@ -52,6 +58,11 @@ pub fn children_of(sheet: Sheet, parent: Branch?) -> List<Branch> {
     some(:aisle(aisle)) => sheet.bays_in(aisle).map(bay => Branch.bay(bay))
     some(:bay(_)) => []
   }
+}
+
+pub fn bays_under(sheet: Sheet, branch: Branch) -> List<Bay> {
+  if branch is :bay(bay) { return [bay] }
+  children_of(sheet, branch).flat_map(child => bays_under(sheet, child))
 }
 
 // How many of its siblings come before the branch.

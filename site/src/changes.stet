@@ -1,5 +1,5 @@
 // The changes that the controls ask for, and the words that report them.
-import ./branches { children_of, name_of, number_of, parent_of, position_of }
+import ./branches { children_of, depth_of, name_of, number_of, parent_of, position_of }
 import ./floor { Aisle }
 import ./picking { Score }
 import ./sheet { Branch, Move, Refusal, Sheet }
@@ -37,6 +37,16 @@ fn next_position(sheet: Sheet, branch: Branch, way: Way) -> Size? {
 pub fn put(sheet: Sheet, branch: Branch, into: Branch?, before: Branch? = none) -> Move {
   others = children_of(sheet, into).filter(other => other != branch)
   Move { branch, into, at: others.find_where(other => before == other) else others.size }
+}
+
+// Most lines of the sheet are bays, so that's where a dragged aisle or zone tends to be let go.
+// This lifts such a move out to the nearer end of the branch that it fell in.
+pub fn lifted(sheet: Sheet, move: Move) -> Move {
+  host = move.into else return move
+  if depth_of(host) < depth_of(move.branch) or host == move.branch { return move }
+  ahead = put(sheet, move.branch, parent_of(sheet, host), before: host)
+  is_nearer_top = move.at * 2 < children_of(sheet, host).size
+  lifted(sheet, if is_nearer_top { ahead } else { Move { ..ahead, at: ahead.at + 1 } })
 }
 
 // Says what a change did, given the sheet that it left.

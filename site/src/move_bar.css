@@ -8,6 +8,8 @@
   border-block: 2px solid var(--ink);
 }
 
+.move-bar > :global(button) { background: var(--paper); box-shadow: 0 0 0 1px #0003 }
+
 b { min-width: 5.2rem }
 b::first-letter { text-transform: uppercase }
 

@@ -1,7 +1,9 @@
 // The route sheet, drawn as a numbered outline.
 import extra/tree_view
+import extra/tree_view/movable
 import extra/viewers/trees
 import ./branches
+import ./changes
 import ./move_bar { MoveBar }
 import ./outline_rows { BranchText }
 import ./planner
@@ -19,6 +21,14 @@ fn items_under(sheet: Sheet, parent: Branch?) -> List<trees.Item> {
 
 fn branch_at(id: Str) -> Branch { branches.from_id(id) else panic("every row is a branch") }
 
+// The tree offers any place at all, and it's the sheet that refuses those which break its rules.
+fn drop(move: movable.Move) {
+  into = move.parent.map(id => branch_at(id))
+  before = move.before.map(id => branch_at(id))
+  dropped = changes.put(planner.current, branch_at(move.id), into, before)
+  planner.make(:move(changes.lifted(planner.current, dropped)))
+}
+
 pub view Outline() {
   live content = trees.from_items(items_under(planner.current, none))
   live tree = tree_view.tree(
@@ -31,13 +41,11 @@ pub view Outline() {
   <section class="route-sheet" aria-labelledby="sheet-title">
     <header><h2 id="sheet-title">"Route sheet"</h2></header>
     <MoveBar/>
-    <tree_view.Rows tree={@tree} label="Zones, aisles and bays">
-      view row(row) {
-        <tree_view.TreeRow tree={@tree} row={row}>
-          <BranchText branch={branch_at(row.id)}/>
-        </tree_view.TreeRow>
+    <movable.Movable tree={@tree} label="Zones, aisles and bays" on.move={drop(value)}>
+      view text(row) {
+        <BranchText branch={branch_at(row.id)} is_folded={row.is_open == false}/>
       }
-    </tree_view.Rows>
+    </movable.Movable>
     <footer><NoticeLine/></footer>
   </section>
 }

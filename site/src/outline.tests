@@ -1,7 +1,27 @@
-import test_tabs { css }
-import ./helpers { line_text, open_page }
+import test_tabs { BrowserTab, css, wait }
+import ./helpers { aisle_order, first_bays, line, line_text, notice, open_page }
 
 with test_tabs
+
+// How far down a row each kind of drop aims, as a share of its height.
+const above = 0.1
+const inside = 0.5
+const below = 0.9
+
+fn row(id: Str) -> Text { css("[role=treeitem]:has([data-branch={id}])") }
+
+fn hold_over(tab: BrowserTab, id: Str, share: F64, target: Str) {
+  tab.point_at(row(id), 150.0, 10.0)
+  tab.pointer_down()
+  tab.point_at(row(id), 170.0, 12.0)
+  tab.point_at(row(target), 150.0, tab.bounding_box(row(target)).height * share)
+  wait(50ms)
+}
+
+fn drag(tab: BrowserTab, id: Str, share: F64, target: Str) {
+  hold_over(tab, id, share, target)
+  tab.pointer_up()
+}
 
 test "the sheet opens numbered, with a stamp beside both bays of each crush" {
   tab = open_page()
@@ -20,4 +40,67 @@ test "the sheet opens numbered, with a stamp beside both bays of each crush" {
   ]
   expect line_text(tab, "f4") == "3.2.4 F4 Lemonade heavy Lands on C2 D1 D2"
   expect tab.count(css(".line")) == 3 + 6 + 24
+}
+
+test "branches are dragged up, down and into other zones" {
+  tab = open_page()
+  drag(tab, "a1", below, "a3")
+  expect first_bays(tab) == "A2 A3 A1 A4"
+  drag(tab, "f", above, "b")
+  expect aisle_order(tab) == "Blue AFB Green CD Amber E"
+  drag(tab, "blue", above, "amber")
+  expect aisle_order(tab) == "Green CD Blue AFB Amber E"
+}
+
+test "an aisle or a zone that's let go among bays lands at the nearer end of them" {
+  tab = open_page()
+  drag(tab, "a", below, "b4")
+  drag(tab, "f", below, "c1")
+  expect aisle_order(tab) == "Blue BA Green FCD Amber E"
+  drag(tab, "amber", above, "b2")
+  expect aisle_order(tab) == "Amber E Blue BA Green FCD"
+  drag(tab, "a", below, "b4")
+  expect notice(tab) == "That’s where it already is."
+}
+
+test "a zone that's been emptied still takes an aisle" {
+  tab = open_page()
+  drag(tab, "a", inside, "green")
+  drag(tab, "b", inside, "green")
+  expect aisle_order(tab) == "Blue Green CDAB Amber EF"
+  drag(tab, "e", inside, "blue")
+  expect aisle_order(tab) == "Blue E Green CDAB Amber F"
+}
+
+test "a drop that would break the outline is refused, and changes nothing" {
+  tab = open_page()
+  before = tab.texts(css(".line"))
+  drag(tab, "a1", above, "b2")
+  expect notice(tab) == "Refused Bay A1 has to stay in aisle A. The sheet is unchanged."
+  drag(tab, "c", above, "blue")
+  expect notice(tab) == "Refused Aisle C has to go directly under a zone. The sheet is unchanged."
+  expect tab.texts(css(".line")) == before
+}
+
+test "Escape calls off a drag" {
+  tab = open_page()
+  hold_over(tab, "f", above, "b")
+  tab.press("escape")
+  tab.pointer_up()
+  expect aisle_order(tab) == "Blue AB Green CD Amber EF"
+}
+
+test "the keys move a bay within its aisle, but not out of it" {
+  tab = open_page()
+  tab.click(line("a1"))
+  tab.press("alt+shift+down")
+  expect first_bays(tab) == "A2 A1 A3 A4"
+  tab.press("alt+shift+left")
+  expect first_bays(tab) == "A2 A1 A3 A4" and notice(tab).starts_with("Refused")
+}
+
+test "a folded branch counts the stamps that it hides" {
+  tab = open_page()
+  tab.click(css("[role=treeitem]:has([data-branch=blue]) .tree-arrow"))
+  expect line_text(tab, "blue") == "1 Blue zone 5 stamps"
 }

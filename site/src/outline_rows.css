@@ -20,3 +20,6 @@
 .is-heavy { border-color: transparent; background: #4b535b; color: white }
 
 .stamp { margin-inline-start: auto }
+
+.grip { display: flex; margin-inline-start: auto; color: #a9a392; cursor: grab }
+.stamp + .grip { margin-inline-start: 0 }

@@ -1,4 +1,5 @@
 // What's written and stamped on each line of the route sheet.
+import icons { Icon }
 import ./branches
 import ./floor { Aisle, Bay }
 import ./goods { good_in }
@@ -6,7 +7,7 @@ import ./picking
 import ./planner
 import ./sheet { Branch }
 
-pub view BranchText(branch: Branch) {
+pub view BranchText(branch: Branch, is_folded: Bool) {
   <span class="line" data-branch={branches.id_of(branch)}>
     <span class="line-number">"{branches.number_of(planner.current, branch)} "</span>
     match branch {
@@ -14,7 +15,19 @@ pub view BranchText(branch: Branch) {
       :aisle(aisle) => <AisleText aisle={aisle}/>
       :bay(bay) => <BayText bay={bay}/>
     }
+    if is_folded { <FoldedStamps branch={branch}/> }
+    <span class="grip"><Icon name={icons.grip_vertical}/></span>
   </span>
+}
+
+// Folding a branch away mustn't make it look clean.
+view FoldedStamps(branch: Branch) {
+  live count = branches.bays_under(planner.current, branch)
+    .count(bay => { not picking.stamps(planner.totes, bay).is_empty() })
+
+  if @count > 0 {
+    <span class="stamp">" {@count.with_noun("stamp", "stamps")}"</span>
+  }
 }
 
 view AisleText(aisle: Aisle) {

@@ -48,6 +48,8 @@ pub fn Tote.crushed(self) -> List<Bay> {
 // on.
 pub data Stamps { crushed_by: List<Bay>, lands_on: List<Bay> }
 
+pub fn Stamps.is_empty(self) -> Bool { @crushed_by.is_empty() and @lands_on.is_empty() }
+
 pub fn stamps(totes: [Tote], bay: Bay) -> Stamps {
   claim every other: Bay {
     result.crushed_by.has(other) == any tote in totes { tote.is_crushing(other, bay) }

@@ -24,7 +24,11 @@ pub fn make(change: Change) {
     return
   }
 
-  if after == @current { return }
+  if after == @current {
+    @notice = Notice { text: "That’s where it already is." }
+    return
+  }
+
   effect = changes.describe_effect(picking.score(@current), picking.score(after))
   @notice = Notice { text: "{changes.describe(change, after)}: {effect}." }
   @selected = match change {
