@@ -26,6 +26,8 @@ h1 { font-size: 1.7rem; color: var(--safety-yellow) }
   padding: 1rem 1.25rem;
 }
 
+.results { container-type: inline-size; display: grid; grid-template-columns: minmax(0, 1fr); gap: 0.75rem }
+
 @media (max-width: 62rem) {
   .desk { grid-template-columns: minmax(0, 1fr); padding: 1rem 0.5rem }
 }

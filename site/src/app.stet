@@ -1,4 +1,5 @@
 import widgets/tooltips { Tooltips }
+import ./orders { Orders, Totals }
 import ./outline { Outline }
 
 view Page() {
@@ -10,9 +11,13 @@ view Page() {
           "What’s picked first lies at the bottom of the tote. Rearrange the walk until the tins stop landing on the crackers."
         </p>
       </hgroup>
+      <Totals/>
     </header>
     <div class="desk">
       <Outline/>
+      <div class="results">
+        <Orders/>
+      </div>
     </div>
     <Tooltips/>
   </main>

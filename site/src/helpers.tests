@@ -4,6 +4,7 @@ import test_tabs { BrowserTab, css, open_blank_tab }
 pub fn open_page() -> BrowserTab {
   tab = open_blank_tab()
   tab.resize(1400, 1400)
+  tab.set_reduced_motion(true)
   tab.visit("/")
   tab
 }
@@ -28,4 +29,15 @@ pub fn notice(tab: BrowserTab) -> Text { tab.texts(css(".notice")).join("|") }
 pub fn reverse_aisle(tab: BrowserTab, id: Str) {
   tab.click(line(id))
   tab.click("Reverse")
+}
+
+pub fn totals(tab: BrowserTab) -> List<Text> { tab.texts(css(".totals dd")) }
+
+// The bays in a tote from the bottom up, going by where their cases are really drawn.
+pub fn stack(tab: BrowserTab, order: Str) -> Text {
+  labels = css("[data-order={order}] .tag text")
+  texts = tab.texts(labels)
+  boxes = tab.bounding_boxes(labels)
+  levels = List.filled_by(texts.size, i => i).sorted_by(i => -boxes[i].y.to_int_clamped(0, 9999))
+  levels.map(i => Text(texts[i][..2])).join(" ")
 }

@@ -67,13 +67,12 @@ pub fn stamps(totes: [Tote], bay: Bay) -> Stamps {
 
 pub fn pick_all(sheet: Sheet) -> List<Tote> { Order.all.map(order => pick(sheet, order)) }
 
-// The totals over all the sample orders.
 pub data Score { crushed: Int, metres: Int }
 
+pub fn Tote.score(self) -> Score { Score { crushed: @crushed().size, metres: @metres() } }
+
+// The totals over all the sample orders.
 pub fn score(sheet: Sheet) -> Score {
-  totes = pick_all(sheet)
-  Score {
-    crushed: totes.sum(tote => tote.crushed().size),
-    metres: totes.sum(tote => tote.metres()),
-  }
+  scores = pick_all(sheet).map(tote => tote.score())
+  Score { crushed: scores.sum(part => part.crushed), metres: scores.sum(part => part.metres) }
 }

@@ -11,6 +11,7 @@ pub var selected = Branch.aisle(:a)
 pub var notice: Notice? = none
 
 pub live totes = picking.pick_all(@current)
+pub live score = picking.score(@current)
 
 pub fn select(branch: Branch) { @selected = branch }
 
@@ -29,7 +30,7 @@ pub fn make(change: Change) {
     return
   }
 
-  effect = changes.describe_effect(picking.score(@current), picking.score(after))
+  effect = changes.describe_effect(@score, picking.score(after))
   @notice = Notice { text: "{changes.describe(change, after)}: {effect}." }
   @selected = match change {
     :move(move) => move.branch

@@ -1,0 +1,36 @@
+.orders { display: grid; grid-template-columns: repeat(4, minmax(0, 1fr)); gap: 0.6rem }
+
+.order {
+  position: relative;
+  display: grid;
+  align-content: start;
+  gap: 0.35rem;
+  padding: 0.55rem 0.6rem;
+  border-radius: 8px;
+  background: var(--paper);
+  box-shadow: 0 1px 3px #0003;
+}
+
+h2 { font-size: 1rem }
+
+dl { display: grid; grid-template-columns: 1fr; gap: 0; margin: 0 }
+.figure { display: flex; flex-wrap: wrap; align-items: baseline; justify-content: space-between }
+dt { font-size: 0.75rem; font-weight: 400; color: var(--faint-ink) }
+dd { margin: 0; white-space: nowrap; font-family: var(--font-heading) }
+dd b { font-size: 1.1rem }
+.before { color: var(--faint-ink) }
+
+.delta { padding: 1px 4px; border-radius: 3px; color: white; font-size: 0.9em; font-weight: 700; vertical-align: 0.1em }
+.better { background: var(--good-green) }
+.worse { background: var(--stamp-red) }
+
+.totals { --faint-ink: #bfc4c9; display: flex; align-items: center; gap: 1.25rem }
+.totals > span { width: 5.2rem; font-size: 0.75rem; color: var(--faint-ink) }
+.totals dl { grid-template-columns: 6rem 9.5rem }
+.totals .figure { display: block; line-height: 1.2 }
+.totals dd { font-size: 1.05rem }
+.totals dd b { font-size: 1.7rem }
+
+@container (width < 44rem) {
+  .orders { grid-template-columns: repeat(2, minmax(0, 1fr)) }
+}

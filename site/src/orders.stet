@@ -1,0 +1,51 @@
+// The sample orders, each with its tote, and their figures before and after the changes.
+import ./goods { Order }
+import ./picking
+import ./planner
+import ./sheet { Sheet }
+import ./tote_art { ToteDrawing }
+
+pub view Orders() {
+  <section class="orders" aria-label="Sample orders">
+    for order in Order.all { <OrderBox order={order}/> }
+  </section>
+}
+
+view OrderBox(order: Order) {
+  live before = picking.pick(Sheet.original(), order)
+  live tote = planner.totes[Int(order)]
+
+  <article class="order" data-order={order.name}>
+    <h2>{order.title}</h2>
+    <ToteDrawing tote={@tote}/>
+    <Figures before={@before.score()} now={@tote.score()}/>
+  </article>
+}
+
+pub view Totals() {
+  live before = picking.score(Sheet.original())
+
+  <section class="totals" aria-labelledby="totals-title">
+    <span id="totals-title">"All orders, before → now"</span>
+    <Figures before={@before} now={planner.score}/>
+  </section>
+}
+
+view Figures(before: picking.Score, now: picking.Score) {
+  <dl>
+    <Figure title="Crushed" unit="" before={before.crushed} now={now.crushed}/>
+    <Figure title="Walked" unit=" m" before={before.metres} now={now.metres}/>
+  </dl>
+}
+
+view Figure(title: Str, unit: Str, before: Int, now: Int) {
+  <div class="figure">
+    <dt>{title}</dt>
+    <dd>
+      <span class="before">"{before} → "</span>
+      <b>"{now}{unit} "</b>
+      if now < before { <span class="delta better">"−{before - now}"</span> }
+      if now > before { <span class="delta worse">"+{now - before}"</span> }
+    </dd>
+  </div>
+}

@@ -1,0 +1,44 @@
+// A tote, cut away to show its goods stacked in the order that they were picked.
+import ./floor { Bay }
+import ./goods { good_in }
+import ./goods_art { Case, Crumbs }
+import ./picking { Tote }
+
+const bottom_y = 188
+const case_height = 30
+const crushed_height = 18
+
+pub view ToteDrawing(tote: Tote) {
+  live crushed = tote.crushed()
+  live contents = tote.bays.map(bay => {
+    "{good_in(bay).title}{if @crushed.has(bay) { " (crushed)" } else { "" }}"
+  })
+
+  <svg viewBox="0 0 200 198" role="img" aria-label="From the bottom: {@contents.join(", ")}">
+    <path class="back" d="M8 8h184l-5 182H13z"/>
+    // The cases keep one order in the markup, so that they slide when the stack changes.
+    for bay in Bay.all {
+      level = tote.bays.find(bay) else continue
+      rise = tote.bays[..level].sum(under => if @crushed.has(under) {
+        crushed_height
+      } else {
+        case_height
+      })
+      <Layer bay={bay} y={bottom_y - rise} is_crushed={@crushed.has(bay)}/>
+    }
+    <path class="wall" d="M1 5h10l4 183h170l4-183h10v8h-3l-4 178q0 6-6 6H14q-6 0-6-6L4 13H1z"/>
+  </svg>
+}
+
+view Layer(bay: Bay, y: Int, is_crushed: Bool) {
+  live good = good_in(bay)
+
+  <g class="layer is-{@good.handling.name}" class.crushed={is_crushed} style.translate="20px {y}px">
+    <g class="case"><Case good={@good}/></g>
+    if is_crushed { <Crumbs good={@good}/> }
+    <g class="tag">
+      <rect x="33" y="-7.5" width="94" height="15" rx="7.5"/>
+      <text x="80" y="4">"{bay.code()} {@good.title}"</text>
+    </g>
+  </g>
+}
