@@ -1,4 +1,5 @@
 import widgets/tooltips { Tooltips }
+import ./floor_plan { FloorPlan }
 import ./orders { Orders, Totals }
 import ./outline { Outline }
 
@@ -17,6 +18,7 @@ view Page() {
       <Outline/>
       <div class="results">
         <Orders/>
+        <FloorPlan/>
       </div>
     </div>
     <Tooltips/>

@@ -53,7 +53,7 @@ pub table Bay | aisle: Aisle | number: Int {
 }
 
 const first_bay_y = 2
-pub const bay_length = 3
+const bay_length = 3
 
 // What's painted on the rack, such as "B3".
 pub fn Bay.code(self) -> Text { "{@aisle.letter}{@number}" }

@@ -12,6 +12,14 @@
 }
 
 h2 { font-size: 1rem }
+h2 button { all: unset; display: flex; align-items: center; justify-content: space-between; width: 100%; cursor: pointer }
+h2 button[aria-pressed=false] :global(svg) { opacity: 0.35 }
+
+/* The heading's button covers the whole box. */
+h2 button::after { content: ""; position: absolute; inset: 0; border-radius: 8px }
+h2 button:hover::after { box-shadow: 0 0 0 2px #22282e66 }
+h2 button[aria-pressed=true]::after { box-shadow: 0 0 0 2px var(--ink) }
+h2 button:focus-visible::after { outline: 2px solid var(--ring); outline-offset: 3px }
 
 dl { display: grid; grid-template-columns: 1fr; gap: 0; margin: 0 }
 .figure { display: flex; flex-wrap: wrap; align-items: baseline; justify-content: space-between }

@@ -1,4 +1,5 @@
 // The sample orders, each with its tote, and their figures before and after the changes.
+import icons { Icon }
 import ./goods { Order }
 import ./picking
 import ./planner
@@ -16,7 +17,15 @@ view OrderBox(order: Order) {
   live tote = planner.totes[Int(order)]
 
   <article class="order" data-order={order.name}>
-    <h2>{order.title}</h2>
+    <h2>
+      <button
+        class="plain"
+        aria-pressed={planner.shown_order == order}
+        on.click={planner.show_order(order)}
+      >
+        {order.title}<Icon name={icons.map_pin}/>
+      </button>
+    </h2>
     <ToteDrawing tote={@tote}/>
     <Figures before={@before.score()} now={@tote.score()}/>
   </article>
