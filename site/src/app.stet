@@ -1,10 +1,11 @@
 import widgets/tooltips { Tooltips }
+import ./commands
 import ./floor_plan { FloorPlan }
 import ./orders { Orders, Totals }
 import ./outline { Outline }
 
 view Page() {
-  <main class="light">
+  <main class="light" on.keydown={commands.press(event)}>
     <header class="masthead">
       <hgroup>
         <h1>"Pick Route Outline"</h1>

@@ -82,7 +82,8 @@ view AisleSign(aisle: Aisle) {
   </g>
 }
 
-// A rack stands to the left of its aisle.
+// A rack stands to the left of its aisle. Clicking it is a shortcut to its line on the sheet, which
+// is where the keys and screen readers find it.
 view Rack(bay: Bay, is_wanted: Bool) {
   live good = good_in(bay)
 
@@ -90,6 +91,7 @@ view Rack(bay: Bay, is_wanted: Bool) {
     class="rack zone-{planner.current.zone_of(bay.aisle).name}"
     class.wanted={is_wanted}
     class.selected={branches.bays_under(planner.current, planner.selected).has(bay)}
+    role="presentation"
     data-rack={bay.name}
     transform="translate({plan_x(bay.spot().x) - 102} {plan_y(bay.spot().y)})"
     on.click={planner.select(:bay(bay))}

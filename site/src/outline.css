@@ -21,7 +21,7 @@
   box-shadow: 0 1px 3px #0006;
 }
 
-header { display: flex; align-items: center; padding: 0.8rem 0.75rem 0.4rem }
+header { display: flex; align-items: center; padding: 0.5rem 0.4rem 0.25rem 0.75rem }
 h2 { margin-inline-end: auto }
 
 .route-sheet :global(.tree) { min-height: 0; border: 0; border-radius: 0; background: none }

@@ -4,6 +4,7 @@ import extra/tree_view/movable
 import extra/viewers/trees
 import ./branches
 import ./changes
+import ./commands { CommandButtons }
 import ./move_bar { MoveBar }
 import ./outline_rows { BranchText }
 import ./planner
@@ -39,7 +40,7 @@ pub view Outline() {
   )
 
   <section class="route-sheet" aria-labelledby="sheet-title">
-    <header><h2 id="sheet-title">"Route sheet"</h2></header>
+    <header><h2 id="sheet-title">"Route sheet"</h2><CommandButtons/></header>
     <MoveBar/>
     <movable.Movable tree={@tree} label="Zones, aisles and bays" on.move={drop(value)}>
       view text(row) {

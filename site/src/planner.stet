@@ -1,4 +1,6 @@
 // The sheet that's being edited, and what follows from it.
+import storage
+import extra/undo { History }
 import ./changes { Change }
 import ./goods { Order }
 import ./picking
@@ -7,11 +9,16 @@ import ./sheet { Branch, Sheet }
 // What came of the last thing that was tried.
 pub data Notice { text: Text, is_refusal: Bool = false }
 
-pub var current = Sheet.original()
+live saved = storage.slot("sheet", Sheet.original().saved(), on.outside_change: forget_history())
+var history = History<Sheet>.new()
+
 pub var selected = Branch.aisle(:a)
 pub var shown_order = Order.shop
 pub var notice: Notice? = none
 
+pub live current = Sheet.restore(@saved.value) else Sheet.original()
+pub live can_undo = @history.can_undo()
+pub live can_redo = @history.can_redo()
 pub live totes = picking.pick_all(@current)
 pub live shown_tote = @totes[Int(@shown_order)]
 pub live score = picking.score(@current)
@@ -35,12 +42,38 @@ pub fn make(change: Change) {
     return
   }
 
-  effect = changes.describe_effect(@score, picking.score(after))
-  @notice = Notice { text: "{changes.describe(change, after)}: {effect}." }
   @selected = match change {
     :move(move) => move.branch
     :reverse(aisle) => :aisle(aisle)
   }
 
-  @current = after
+  @history.record(@current)
+  switch_to(after, changes.describe(change, after))
+}
+
+pub fn start_over() {
+  if @current == Sheet.original() { return }
+  @history.record(@current)
+  switch_to(Sheet.original(), "Back to the original sheet")
+}
+
+pub fn undo() {
+  var earlier = copy @current
+  if @history.undo(edit earlier) { switch_to(earlier, "Undone") }
+}
+
+pub fn redo() {
+  var later = copy @current
+  if @history.redo(edit later) { switch_to(later, "Redone") }
+}
+
+fn switch_to(after: Sheet, headline: Str) {
+  @notice = Notice { text: "{headline}: {changes.describe_effect(@score, picking.score(after))}." }
+  @saved.set(after.saved())
+}
+
+// Otherwise Undo would wipe out what was done in the other tab.
+fn forget_history() {
+  @history.clear()
+  @notice = Notice { text: "The sheet was changed in another tab." }
 }

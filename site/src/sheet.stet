@@ -1,5 +1,6 @@
 // The route sheet: zones that hold aisles that hold bays, each in the order that it's visited.
 // It has no positions, so no rearranging can move a rack.
+import json { Json }
 import ./floor { Aisle, Bay }
 
 // A zone is only a heading on the sheet, and any aisle can be put under it.
@@ -35,6 +36,41 @@ pub type Sheet {
       @aisle_bays[Int(aisle)].count_of(bay) == once_if(bay.aisle == aisle)
     }
   }
+
+// A sheet as it's saved. It may have been edited by hand, so nothing is known about its lists.
+pub data Saved is Json {
+  zones: List<Zone>,
+  zone_aisles: [List<Aisle>; 3],
+  aisle_bays: [List<Bay>; 6],
+}
+
+pub fn Sheet.saved(self) -> Saved {
+  claim Sheet.restore(result) == self
+
+  Saved { zones: @zones, zone_aisles: @zone_aisles, aisle_bays: @aisle_bays }
+}
+
+// Returns none if what was saved breaks a rule.
+pub fn Sheet.restore(saved: Saved) -> Sheet? {
+  Saved { zones, zone_aisles, aisle_bays } = saved
+  has_zones = Zone.all.all(zone => occurrences(zones, zone) == 1)
+  has_aisles = Aisle.all.all(aisle => zone_aisles.sum(aisles => occurrences(aisles, aisle)) == 1)
+  has_bays = Aisle.all.all(aisle => has_own_bays(aisle, aisle_bays[Int(aisle)]))
+  if not (has_zones and has_aisles and has_bays) { return none }
+  Sheet { zones, zone_aisles, aisle_bays }
+}
+
+fn has_own_bays(aisle: Aisle, bays: [Bay]) -> Bool {
+  claim result == every bay: Bay { bays.count_of(bay) == once_if(bay.aisle == aisle) }
+
+  Bay.all.all(bay => occurrences(bays, bay) == if bay.aisle == aisle { 1 } else { 0 })
+}
+
+fn occurrences<T: Key>(items: [T], item: T) -> Size {
+  claim result == items.count_of(item)
+
+  items.count(other => other == item)
+}
 
 // The sheet before any changes: the aisles from A to F, each walked from the front.
 pub fn Sheet.original() -> Sheet {
