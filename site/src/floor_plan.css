@@ -2,6 +2,7 @@
 
 header { display: flex; flex-wrap: wrap; align-items: center; gap: 0.4rem 1rem; padding: 0.55rem 0.75rem }
 h2 { margin-inline-end: auto; font-size: 1.1rem }
+header button { min-width: 5.5rem }
 
 .key { display: flex; align-items: center; gap: 0.4rem; font-size: 0.8rem }
 .key::before { content: ""; width: 1.5rem; border-radius: 1rem }
@@ -32,6 +33,9 @@ text { fill: var(--ink); font-size: 12px; text-anchor: middle }
 polyline { fill: none; stroke-linejoin: round; stroke-linecap: round }
 .walk-before { stroke: var(--old-walk); stroke-width: 12 }
 .walk-now { stroke: var(--ink); stroke-width: 3 }
+
+.picker circle { fill: var(--safety-yellow); stroke: var(--ink); stroke-width: 2 }
+.picker path { fill: var(--ink) }
 
 /* On a phone the goods' names would be too small to read, so the codes grow to fill the racks. */
 @container (width < 34rem) {

@@ -1,16 +1,20 @@
 // The warehouse from above, with one order's walk drawn on it.
+import icons { Icon }
 import ./branches
 import ./floor { Aisle, Bay, back_lane, dock, front_lane, lane_length }
 import ./goods { good_in }
 import ./goods_art { Case }
 import ./picking { Tote }
 import ./planner
+import ./replay
 import ./sheet { Sheet }
 import ./walk
 
+const units_a_metre = 20
+
 // These turn metres into the drawing's units. The front wall is at the bottom.
-fn plan_x(metres: Int) -> Int { 40 + metres * 20 }
-fn plan_y(metres: Int) -> Int { 312 - metres * 20 }
+fn plan_x(metres: Int) -> Int { 40 + metres * units_a_metre }
+fn plan_y(metres: Int) -> Int { 312 - metres * units_a_metre }
 
 fn points_of(tote: Tote) -> Text {
   legs = walk.round_trip(tote.bays)
@@ -26,6 +30,7 @@ pub view FloorPlan() {
       <h2 id="floor-title">"{planner.shown_order.title}’s walk"</h2>
       <span class="key key-before">"Before, {@before.metres()} m"</span>
       <span class="key key-now">"Now, {@now.metres()} m"</span>
+      <ReplayButton/>
     </header>
     <svg
       viewBox="0 0 790 342"
@@ -41,6 +46,7 @@ pub view FloorPlan() {
       for index, bay in @now.bays key bay {
         <Stop bay={bay} number={index + 1} is_crushed={@now.crushed().has(bay)}/>
       }
+      if replay.is_playing { <Picker/> }
     </svg>
   </section>
 }
@@ -112,5 +118,25 @@ view Stop(bay: Bay, number: Int, is_crushed: Bool) {
   >
     <path d="M-19 0l11-8a11.3 11.3 0 1 1 0 16z"/>
     <text y="4.5">"{number}"</text>
+  </g>
+}
+
+view ReplayButton() {
+  <button class="primary small" on.click={replay.toggle()}>
+    if replay.is_playing {
+      <Icon name={icons.square}/>"Stop"
+    } else {
+      <Icon name={icons.play}/>"Walk it"
+    }
+  </button>
+}
+
+view Picker() {
+  live x = F64(plan_x(0)) + replay.progress.x * F64(units_a_metre)
+  live y = F64(plan_y(0)) - replay.progress.y * F64(units_a_metre)
+
+  <g class="picker" transform="translate({@x.to_fixed(1)} {@y.to_fixed(1)})">
+    <circle r="15"/>
+    <path d="M-4-5a4 4 0 1 0 0-.1zM-8 9q0-9 8-9t8 9z"/>
   </g>
 }

@@ -37,6 +37,7 @@ pub fn totals(tab: BrowserTab) -> List<Text> { tab.texts(css(".totals dd")) }
 pub fn stack(tab: BrowserTab, order: Str) -> Text {
   labels = css("[data-order={order}] .tag text")
   texts = tab.texts(labels)
+  if texts.is_empty() { return "" }
   boxes = tab.bounding_boxes(labels)
   levels = List.filled_by(texts.size, i => i).sorted_by(i => -boxes[i].y.to_int_clamped(0, 9999))
   levels.map(i => Text(texts[i][..2])).join(" ")

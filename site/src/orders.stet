@@ -3,6 +3,7 @@ import icons { Icon }
 import ./goods { Order }
 import ./picking
 import ./planner
+import ./replay
 import ./sheet { Sheet }
 import ./tote_art { ToteDrawing }
 
@@ -26,7 +27,7 @@ view OrderBox(order: Order) {
         {order.title}<Icon name={icons.map_pin}/>
       </button>
     </h2>
-    <ToteDrawing tote={@tote}/>
+    <ToteDrawing tote={if order == planner.shown_order { replay.tote } else { @tote }}/>
     <Figures before={@before.score()} now={@tote.score()}/>
   </article>
 }

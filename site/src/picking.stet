@@ -18,6 +18,10 @@ pub fn pick(sheet: Sheet, order: Order) -> Tote {
   Tote { bays: sheet.route().filter(bay => order.bays.has(bay)) }
 }
 
+pub fn Tote.after_picks(self, count: Size) -> Tote {
+  Tote { bays: @bays[..min(count, @bays.size)] }
+}
+
 pub fn Tote.metres(self) -> Int { walk.round_trip(@bays).sum(leg => leg.metres()) }
 
 // Weight bears down through whatever lies between, so the two needn't touch.

@@ -2,7 +2,7 @@ svg { display: block; width: 100%; max-width: 13.5rem; margin-inline: auto; over
 .back { fill: #e4eaf0 }
 .wall { fill: #3c5a78 }
 
-.layer { transition: translate 0.4s ease-in-out }
+.layer { transition: translate 0.4s ease-in-out; animation: drop-in 0.3s ease-in }
 .case { transition: scale 0.3s }
 .crushed .case { scale: 1 0.58 }
 .crushed :global(.piece) { transform: skewX(-24deg) }
@@ -16,3 +16,7 @@ svg { display: block; width: 100%; max-width: 13.5rem; margin-inline: auto; over
 .crushed .tag { translate: 0 -8.5px; rotate: -0.5deg }
 .crushed .tag rect { fill: var(--stamp-red); stroke: none }
 .is-heavy .tag text, .crushed .tag text { fill: white }
+
+@keyframes drop-in {
+  from { translate: 20px 10px; opacity: 0 }
+}

@@ -67,3 +67,31 @@ pub proof fn no_way_is_shorter(path: [Spot]) {
 
   if path.size > 1 { no_way_is_shorter(path[1..]) }
 }
+
+// Where the picker is partway through a trip, and how many of its legs are behind them.
+pub data Progress { x: F64, y: F64, legs_done: Size }
+
+pub fn progress(legs: [Leg], metres: F64) -> Progress {
+  var left = metres
+  for legs_done, leg in legs {
+    spots = leg.spots()
+    for i in 1..spots.size {
+      (from, to) = (spots[i - 1], spots[i])
+      stretch = F64(gap(from, to))
+      if left < stretch {
+        share = left / stretch
+        return Progress {
+          x: between(from.x, to.x, share),
+          y: between(from.y, to.y, share),
+          legs_done,
+        }
+      }
+
+      left -= stretch
+    }
+  }
+
+  Progress { x: F64(dock.x), y: F64(dock.y), legs_done: legs.size }
+}
+
+fn between(from: Int, to: Int, share: F64) -> F64 { F64(from) + F64(to - from) * share }

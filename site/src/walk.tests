@@ -18,3 +18,11 @@ test "in a tie, the picker takes the front lane" {
 test "a trip is as long backward as forward" (bays: List<Bay>) {
   expect leg_lengths(bays.reversed()) == leg_lengths(bays).reversed()
 }
+
+test "progress follows the lanes, and counts a leg on arrival" {
+  legs = round_trip([:a2])
+  expect progress(legs, 1.5) == Progress { x: 1.5, y: 0.0, legs_done: 0 }
+  expect progress(legs, 8.5) == Progress { x: 6.0, y: 2.5, legs_done: 0 }
+  expect progress(legs, 11.0) == Progress { x: 6.0, y: 5.0, legs_done: 1 }
+  expect progress(legs, 99.0) == Progress { x: 0.0, y: 0.0, legs_done: 2 }
+}
