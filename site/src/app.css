@@ -14,7 +14,8 @@ main { min-height: 100dvh; background: var(--concrete); color: var(--ink) }
 }
 
 h1 { font-size: 1.7rem; color: var(--safety-yellow) }
-.masthead p { margin: 0; color: inherit }
+.goal { margin: 0; color: inherit }
+.goal .stamp { display: inline-block; margin-block: -4px; margin-inline-end: 0.3rem; color: #86e3ac }
 
 .desk {
   display: grid;

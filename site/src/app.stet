@@ -3,15 +3,14 @@ import ./commands
 import ./floor_plan { FloorPlan }
 import ./orders { Orders, Totals }
 import ./outline { Outline }
+import ./planner
 
 view Page() {
   <main class="light" on.keydown={commands.press(event)}>
     <header class="masthead">
       <hgroup>
         <h1>"Pick Route Outline"</h1>
-        <p>
-          "What’s picked first lies at the bottom of the tote. Rearrange the walk until the tins stop landing on the crackers."
-        </p>
+        <Goal/>
       </hgroup>
       <Totals/>
     </header>
@@ -24,4 +23,23 @@ view Page() {
     </div>
     <Tooltips/>
   </main>
+}
+
+// Says what's left to achieve.
+view Goal() {
+  live saving = planner.original_score.metres - planner.score.metres
+
+  <p class="goal">
+    if planner.score.crushed > 0 {
+      "What’s picked first lies at the bottom. "
+      "Rearrange the walk until nothing heavy lands on anything fragile."
+    } else {
+      <span class="stamp">"Nothing crushed"</span>
+      if @saving > 0 {
+        " And the walk is {@saving} m shorter than before. That’s a sheet worth pinning up."
+      } else {
+        " Now, can you also make the walk shorter than it was? It can be done."
+      }
+    }
+  </p>
 }

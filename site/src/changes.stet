@@ -57,6 +57,14 @@ pub fn describe(change: Change, after: Sheet) -> Text {
   }
 }
 
+// Says what a change would do, given the sheet that it would leave.
+pub fn propose(change: Change, after: Sheet) -> Text {
+  match change {
+    :move(move) => "Try moving {name_of(move.branch)} to {describe_place(after, move.branch)}"
+    :reverse(aisle) => "Try reversing {name_of(:aisle(aisle))}"
+  }
+}
+
 fn describe_place(sheet: Sheet, branch: Branch) -> Text {
   place = "line {number_of(sheet, branch)}"
   if branch is :aisle(aisle) { "{place}, in {sheet.zone_of(aisle).title}" } else { place }

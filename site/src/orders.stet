@@ -33,11 +33,9 @@ view OrderBox(order: Order) {
 }
 
 pub view Totals() {
-  live before = picking.score(Sheet.original())
-
   <section class="totals" aria-labelledby="totals-title">
     <span id="totals-title">"All orders, before → now"</span>
-    <Figures before={@before} now={planner.score}/>
+    <Figures before={planner.original_score} now={planner.score}/>
   </section>
 }
 

@@ -29,7 +29,7 @@ h2 { margin-inline-end: auto }
 .route-sheet :global(.tree-text) { flex: 1; overflow: visible }
 .route-sheet :global(.tree-row[aria-selected=true]) { background: var(--highlight); color: inherit; font-weight: inherit }
 
-footer { padding: 0.5rem 0.75rem; border-top: 2px solid var(--ink); background: var(--paper) }
+footer { display: grid; grid-template-columns: 1fr 6rem; align-items: center; gap: 0.5rem; padding: 0.5rem 0.75rem; border-top: 2px solid var(--ink); background: var(--paper) }
 .notice { min-height: 2lh; margin: 0; align-content: center; font-size: 0.82rem }
 .notice .stamp { display: inline-block }
 

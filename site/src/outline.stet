@@ -1,4 +1,5 @@
 // The route sheet, drawn as a numbered outline.
+import icons { Icon }
 import extra/tree_view
 import extra/tree_view/movable
 import extra/viewers/trees
@@ -47,7 +48,7 @@ pub view Outline() {
         <BranchText branch={branch_at(row.id)} is_folded={row.is_open == false}/>
       }
     </movable.Movable>
-    <footer><NoticeLine/></footer>
+    <footer><NoticeLine/><AdviceButton/></footer>
   </section>
 }
 
@@ -60,4 +61,18 @@ view NoticeLine() {
       "Drag a zone, an aisle or a bay, or select it and use the buttons."
     }
   </p>
+}
+
+// It's one button, so that it keeps the focus from asking to accepting.
+view AdviceButton() {
+  live offer = planner.notice?.offer
+
+  <button
+    class="small"
+    class.primary={@offer is not none}
+    on.click={if @offer is some(change) { planner.make(change) } else { planner.suggest() }}
+  >
+    <Icon name={icons.lightbulb}/>
+    if @offer is none { "Suggest" } else { "Do it" }
+  </button>
 }

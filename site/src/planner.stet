@@ -1,13 +1,17 @@
 // The sheet that's being edited, and what follows from it.
 import storage
 import extra/undo { History }
+import ./advice
 import ./changes { Change }
 import ./goods { Order }
 import ./picking
 import ./sheet { Branch, Sheet }
 
-// What came of the last thing that was tried.
-pub data Notice { text: Text, is_refusal: Bool = false }
+// What came of the last thing that was tried. Every change replaces it, so an `offer` can't go
+// stale.
+pub data Notice { text: Text, is_refusal: Bool = false, offer: Change? = none }
+
+pub const original_score = picking.score(Sheet.original())
 
 live saved = storage.slot("sheet", Sheet.original().saved(), on.outside_change: forget_history())
 var history = History<Sheet>.new()
@@ -49,6 +53,19 @@ pub fn make(change: Change) {
 
   @history.record(@current)
   switch_to(after, changes.describe(change, after))
+}
+
+pub fn suggest() {
+  best = advice.best_change(@current) else {
+    @notice = Notice { text: "No single move improves this sheet, though a few together might." }
+    return
+  }
+
+  effect = changes.describe_effect(@score, picking.score(best.after))
+  @notice = Notice {
+    text: "{changes.propose(best.change, best.after)}: {effect}.",
+    offer: best.change,
+  }
 }
 
 pub fn start_over() {
