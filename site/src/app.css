@@ -13,6 +13,7 @@ main { min-height: 100dvh; background: var(--concrete); color: var(--ink) }
   border-image: repeating-linear-gradient(-45deg, var(--safety-yellow) 0 12px, var(--ink) 12px 24px) 6;
 }
 
+hgroup { flex: 1 1 24rem }
 h1 { font-size: 1.7rem; color: var(--safety-yellow) }
 .goal { margin: 0; color: inherit }
 .goal .stamp { display: inline-block; margin-block: -4px; margin-inline-end: 0.3rem; color: #86e3ac }
@@ -31,4 +32,11 @@ h1 { font-size: 1.7rem; color: var(--safety-yellow) }
 
 @media (max-width: 62rem) {
   .desk { grid-template-columns: minmax(0, 1fr); padding: 1rem 0.5rem }
+}
+
+/* A printout is just the sheet, to hand to a picker. */
+@media print {
+  main { --paper: white; min-height: 0; background: none }
+  .masthead, .results { display: none }
+  .desk { display: block; padding: 0 }
 }

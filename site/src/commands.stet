@@ -36,8 +36,11 @@ pub view CommandButtons() {
   >
     <Icon name={icons.eraser}/>
   </IconButton>
+  <IconButton label="Print the sheet" on.click={Window.print()}>
+    <Icon name={icons.printer}/>
+  </IconButton>
 }
 
-view IconButton(label: Str, children: view(), ...button) {
+pub view IconButton(label: Str, children: view(), ...button) {
   <button class="ghost icon small" aria-label={label} data-tip={label} ...>children()</button>
 }

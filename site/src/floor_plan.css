@@ -4,6 +4,7 @@ header { display: flex; flex-wrap: wrap; align-items: center; gap: 0.4rem 1rem; 
 h2 { margin-inline-end: auto; font-size: 1.1rem }
 header button { min-width: 5.5rem }
 
+.keys { display: flex; gap: 1rem }
 .key { display: flex; align-items: center; gap: 0.4rem; font-size: 0.8rem }
 .key::before { content: ""; width: 1.5rem; border-radius: 1rem }
 .key-before::before { height: 10px; background: var(--old-walk) }
@@ -36,6 +37,10 @@ polyline { fill: none; stroke-linejoin: round; stroke-linecap: round }
 
 .picker circle { fill: var(--safety-yellow); stroke: var(--ink); stroke-width: 2 }
 .picker path { fill: var(--ink) }
+
+@container (width < 38rem) {
+  .keys { order: 1; width: 100% }
+}
 
 /* On a phone the goods' names would be too small to read, so the codes grow to fill the racks. */
 @container (width < 34rem) {

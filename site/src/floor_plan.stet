@@ -28,8 +28,10 @@ pub view FloorPlan() {
   <section class="floor" aria-labelledby="floor-title">
     <header>
       <h2 id="floor-title">"{planner.shown_order.title}’s walk"</h2>
-      <span class="key key-before">"Before, {@before.metres()} m"</span>
-      <span class="key key-now">"Now, {@now.metres()} m"</span>
+      <div class="keys">
+        <span class="key key-before">"Before, {@before.metres()} m"</span>
+        <span class="key key-now">"Now, {@now.metres()} m"</span>
+      </div>
       <ReplayButton/>
     </header>
     <svg

@@ -32,13 +32,18 @@ dd b { font-size: 1.1rem }
 .better { background: var(--good-green) }
 .worse { background: var(--stamp-red) }
 
-.totals { --faint-ink: #bfc4c9; display: flex; align-items: center; gap: 1.25rem }
+.totals { --faint-ink: #bfc4c9; display: flex; flex-wrap: wrap; align-items: center; gap: 0 1rem }
 .totals > span { width: 5.2rem; font-size: 0.75rem; color: var(--faint-ink) }
 .totals dl { grid-template-columns: 6rem 9.5rem }
 .totals .figure { display: block; line-height: 1.2 }
 .totals dd { font-size: 1.05rem }
 .totals dd b { font-size: 1.7rem }
 
-@container (width < 44rem) {
+@container (33rem <= width < 44rem) {
+  .figure { display: block }
+  h2 { font-size: 0.85rem }
+}
+
+@container (width < 33rem) {
   .orders { grid-template-columns: repeat(2, minmax(0, 1fr)) }
 }

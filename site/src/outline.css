@@ -36,3 +36,22 @@ footer { display: grid; grid-template-columns: 1fr 6rem; align-items: center; ga
 @media screen and (width > 62rem) {
   .route-sheet { position: sticky; top: 1rem; max-height: max(30rem, 100dvh - 7.5rem) }
 }
+
+/* On a narrow screen the sheet runs its full length, and its controls stay in reach. */
+@media screen and (width <= 62rem) {
+  .route-sheet :global(.move-bar) { position: sticky; top: 0; z-index: 1 }
+  .route-sheet :global(.tree-row) { scroll-margin-block: 4rem 5rem }
+  footer { position: sticky; bottom: 0 }
+}
+
+@media (max-width: 30rem) {
+  .route-sheet { border-width: 4px }
+  .route-sheet :global(.tree-row) { padding-inline: 0 0.25rem }
+  .route-sheet :global(.tree-arrow) { margin-inline-start: calc(var(--depth) * 4px) }
+}
+
+@media print {
+  .route-sheet { border: 0; box-shadow: none; print-color-adjust: exact }
+  .route-sheet::before, .route-sheet :global(.move-bar), header :global(button), footer { display: none }
+  .route-sheet :global(.tree-row[aria-selected=true]) { background: none }
+}

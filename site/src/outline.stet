@@ -5,11 +5,12 @@ import extra/tree_view/movable
 import extra/viewers/trees
 import ./branches
 import ./changes
-import ./commands { CommandButtons }
+import ./commands { CommandButtons, IconButton }
+import ./floor { Aisle }
 import ./move_bar { MoveBar }
 import ./outline_rows { BranchText }
 import ./planner
-import ./sheet { Branch, Sheet }
+import ./sheet { Branch, Sheet, Zone }
 
 fn items_under(sheet: Sheet, parent: Branch?) -> List<trees.Item> {
   branches.children_of(sheet, parent).map(branch => trees.Item {
@@ -17,7 +18,6 @@ fn items_under(sheet: Sheet, parent: Branch?) -> List<trees.Item> {
     label: branches.title_of(branch),
     children: items_under(sheet, branch),
     is_branch: branch is not :bay(_),
-    starts_open: true,
   })
 }
 
@@ -31,17 +31,33 @@ fn drop(move: movable.Move) {
   planner.make(:move(changes.lifted(planner.current, dropped)))
 }
 
+const zone_ids = Zone.all.map(zone => branches.id_of(:zone(zone)))
+const aisle_ids = Aisle.all.map(aisle => branches.id_of(:aisle(aisle)))
+
 pub view Outline() {
+  var open_ids = zone_ids + aisle_ids
+  live shows_bays = aisle_ids.any(id => @open_ids.has(id))
   live content = trees.from_items(items_under(planner.current, none))
   live tree = tree_view.tree(
     @content,
     selected: branches.id_of(planner.selected),
+    open: @open_ids,
     selects_branches: true,
+    on.open: @open_ids = value,
     on.select: planner.select(branch_at(value)),
   )
 
   <section class="route-sheet" aria-labelledby="sheet-title">
-    <header><h2 id="sheet-title">"Route sheet"</h2><CommandButtons/></header>
+    <header>
+      <h2 id="sheet-title">"Route sheet"</h2>
+      <IconButton
+        label={if @shows_bays { "Fold the bays away" } else { "Show all the bays" }}
+        on.click={@open_ids = if @shows_bays { zone_ids } else { zone_ids + aisle_ids }}
+      >
+        <Icon name={if @shows_bays { icons.fold_vertical } else { icons.unfold_vertical }}/>
+      </IconButton>
+      <CommandButtons/>
+    </header>
     <MoveBar/>
     <movable.Movable tree={@tree} label="Zones, aisles and bays" on.move={drop(value)}>
       view text(row) {

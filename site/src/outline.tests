@@ -104,3 +104,14 @@ test "a folded branch counts the stamps that it hides" {
   tab.click(css("[role=treeitem]:has([data-branch=blue]) .tree-arrow"))
   expect line_text(tab, "blue") == "1 Blue zone 5 stamps"
 }
+
+test "with the bays folded away, aisles are dragged and stay folded" {
+  tab = open_page()
+  tab.click(line("c2"))
+  tab.click("Fold the bays away")
+  expect tab.count(css(".line")) == 3 + 6
+  drag(tab, "a", below, "f")
+  expect aisle_order(tab) == "Blue B Green CD Amber EFA" and tab.count(css(".line")) == 3 + 6
+  tab.click("Show all the bays")
+  expect tab.count(css(".line")) == 3 + 6 + 24
+}

@@ -23,3 +23,12 @@
 
 .grip { display: flex; margin-inline-start: auto; color: #a9a392; cursor: grab }
 .stamp + .grip { margin-inline-start: 0 }
+
+@media print, (max-width: 30rem) {
+  .grip { display: none }
+}
+
+@media (max-width: 30rem) {
+  .line { gap: 0.3rem }
+  .stamp { padding-inline: 3px; font-size: 0.68rem; letter-spacing: 0; text-align: center; white-space: normal }
+}
