@@ -28,7 +28,7 @@ test "a suggestion changes nothing until it's taken, and lapses with the next ch
     with test_tabs {
   tab = open_page()
   tab.click("Suggest")
-  expect notice(tab) == "Try moving Green zone to line 3: 3 fewer crushed, 36 m longer."
+  expect notice(tab) == "Try moving Green zone to line 3. 3 fewer crushed, 36 m longer."
   expect aisle_order(tab) == "Blue AB Green CD Amber EF"
   tab.click("Do it")
   expect aisle_order(tab) == "Blue AB Amber EF Green CD"

@@ -73,7 +73,7 @@ fn describe_place(sheet: Sheet, branch: Branch) -> Text {
 pub fn describe_effect(before: Score, after: Score) -> Text {
   crushed = difference(after.crushed - before.crushed, "fewer crushed", "more crushed")
   walked = difference(after.metres - before.metres, "m shorter", "m longer")
-  "{crushed else "no change in the number crushed"}, {walked else "same distance"}"
+  "{crushed else "Same number crushed"}, {walked else "same distance"}."
 }
 
 fn difference(amount: Int, less: Str, more: Str) -> Text? {

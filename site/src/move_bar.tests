@@ -12,7 +12,7 @@ test "an aisle steps down past the tins, and on into the next zone" {
   tab.click("Down")
   expect aisle_order(tab) == "Blue B Green ACD Amber EF"
   expect notice(tab)
-    == "Moved aisle A to line 2.1, in Green zone: no change in the number crushed, same distance."
+    == "Moved aisle A to line 2.1, in Green zone. Same number crushed, same distance."
 }
 
 test "a zone moves with all that it holds" {
@@ -41,9 +41,9 @@ test "reversing an aisle twice restores the sheet" {
   expect line_text(tab, "e1") == "3.1.4 E1 Light bulbs fragile"
 
   // Only the village hall's walk changes, from 28 + 3 + 6 + 13 m to 25 + 6 + 3 + 16 m.
-  expect notice(tab) == "Reversed aisle E: 1 fewer crushed, same distance."
+  expect notice(tab) == "Reversed aisle E. 1 fewer crushed, same distance."
   tab.click("Reverse")
-  expect notice(tab) == "Reversed aisle E: 1 more crushed, same distance."
+  expect notice(tab) == "Reversed aisle E. 1 more crushed, same distance."
   expect tab.texts(css(".line")) == before
 }
 

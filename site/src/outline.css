@@ -31,7 +31,8 @@ h2 { margin-inline-end: auto }
 
 footer { display: grid; grid-template-columns: 1fr 6rem; align-items: center; gap: 0.5rem; padding: 0.5rem 0.75rem; border-top: 2px solid var(--ink); background: var(--paper) }
 .notice { min-height: 2lh; margin: 0; align-content: center; font-size: 0.82rem }
-.notice .stamp { display: inline-block }
+.notice .stamp { display: inline-block; margin-block: -3px }
+.detail { display: block }
 
 @media screen and (width > 62rem) {
   .route-sheet { position: sticky; top: 1rem; max-height: max(30rem, 100dvh - 7.5rem) }

@@ -72,7 +72,8 @@ view NoticeLine() {
   <p class="notice" role="status">
     if planner.notice is some(notice) {
       if notice.is_refusal { <span class="stamp">"Refused"</span> " " }
-      {notice.text}
+      <b>"{notice.headline} "</b>
+      <span class="detail">{notice.detail}</span>
     } else {
       "Drag a zone, an aisle or a bay, or select it and use the buttons."
     }

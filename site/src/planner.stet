@@ -9,7 +9,12 @@ import ./sheet { Branch, Sheet }
 
 // What came of the last thing that was tried. Every change replaces it, so an `offer` can't go
 // stale.
-pub data Notice { text: Text, is_refusal: Bool = false, offer: Change? = none }
+pub data Notice {
+  headline: Text,
+  detail: Text = "",
+  is_refusal: Bool = false,
+  offer: Change? = none,
+}
 
 pub const original_score = picking.score(Sheet.original())
 
@@ -34,7 +39,8 @@ pub fn show_order(order: Order) { @shown_order = order }
 pub fn make(change: Change) {
   after = changes.applied(@current, change) catch refusal {
     @notice = Notice {
-      text: "{changes.explain(refusal)} The sheet is unchanged.",
+      headline: changes.explain(refusal),
+      detail: "The sheet is unchanged.",
       is_refusal: true,
     }
 
@@ -42,7 +48,7 @@ pub fn make(change: Change) {
   }
 
   if after == @current {
-    @notice = Notice { text: "That’s where it already is." }
+    @notice = Notice { headline: "That’s where it already is." }
     return
   }
 
@@ -57,13 +63,17 @@ pub fn make(change: Change) {
 
 pub fn suggest() {
   best = advice.best_change(@current) else {
-    @notice = Notice { text: "No single move improves this sheet, though a few together might." }
+    @notice = Notice {
+      headline: "No single move improves this sheet.",
+      detail: "A few together still might.",
+    }
+
     return
   }
 
-  effect = changes.describe_effect(@score, picking.score(best.after))
   @notice = Notice {
-    text: "{changes.propose(best.change, best.after)}: {effect}.",
+    headline: "{changes.propose(best.change, best.after)}.",
+    detail: changes.describe_effect(@score, picking.score(best.after)),
     offer: best.change,
   }
 }
@@ -85,12 +95,13 @@ pub fn redo() {
 }
 
 fn switch_to(after: Sheet, headline: Str) {
-  @notice = Notice { text: "{headline}: {changes.describe_effect(@score, picking.score(after))}." }
+  detail = changes.describe_effect(@score, picking.score(after))
+  @notice = Notice { headline: "{headline}.", detail }
   @saved.set(after.saved())
 }
 
 // Otherwise Undo would wipe out what was done in the other tab.
 fn forget_history() {
   @history.clear()
-  @notice = Notice { text: "The sheet was changed in another tab." }
+  @notice = Notice { headline: "The sheet was changed in another tab." }
 }

@@ -11,7 +11,7 @@ test "changes are undone and redone, by the buttons or the keys" {
   tab.click("Down")
   tab.click("Undo")
   expect aisle_order(tab) == original_order and tab.is_disabled("Undo")
-  expect notice(tab) == "Undone: no change in the number crushed, 36 m shorter."
+  expect notice(tab) == "Undone. Same number crushed, 36 m shorter."
   tab.press("ctrl+shift+z")
   expect aisle_order(tab) == swapped_order and tab.is_disabled("Redo")
   tab.press("ctrl+z")
