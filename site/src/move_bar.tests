@@ -56,3 +56,11 @@ test "the menu shifts an aisle to the end of another zone, and leaves it be in i
   tab.click(role(:menuitemradio, "Amber zone"))
   expect aisle_order(tab) == "Blue B Green CD Amber EFA"
 }
+
+test "in a short window, the sheet scrolls to follow an aisle that's sent far away" {
+  tab = open_page()
+  tab.resize(1280, 640)
+  tab.click("To zone")
+  tab.click(role(:menuitemradio, "Amber zone"))
+  expect tab.bounding_box(line("a")).overlaps(tab.bounding_box(css("[role=tree]")))
+}

@@ -1,4 +1,4 @@
-import test_tabs { BrowserTab, css, wait }
+import test_tabs { BrowserTab, css, open_blank_tab, wait }
 import ./helpers { aisle_order, first_bays, line, line_text, notice, open_page }
 
 with test_tabs
@@ -114,4 +114,22 @@ test "with the bays folded away, aisles are dragged and stay folded" {
   expect aisle_order(tab) == "Blue B Green CD Amber EFA" and tab.count(css(".line")) == 3 + 6
   tab.click("Show all the bays")
   expect tab.count(css(".line")) == 3 + 6 + 24
+}
+
+test "a finger rests on an aisle to drag it, and an interrupted touch moves nothing" {
+  tab = open_blank_tab()
+  tab.add_touch_screen()
+  tab.resize(390, 900)
+  tab.visit("/")
+  tab.finger_down(row("b"), 150.0, 10.0)
+  wait(1s)
+  tab.finger_move(row("a"), 150.0, 2.0)
+  wait(50ms)
+  if each(true, false) {
+    tab.finger_up()
+    expect first_bays(tab) == "B1 B2 B3 B4"
+  } else {
+    tab.cancel_touch()
+    expect first_bays(tab) == "A1 A2 A3 A4"
+  }
 }

@@ -69,6 +69,7 @@ pub fn stamps(totes: [Tote], bay: Bay) -> Stamps {
   }
 }
 
+// A tote for each of `Order.all`.
 pub fn pick_all(sheet: Sheet) -> List<Tote> { Order.all.map(order => pick(sheet, order)) }
 
 pub data Score { crushed: Int, metres: Int }

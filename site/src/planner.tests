@@ -63,3 +63,12 @@ test "a saved sheet that breaks a rule is passed over" {
   tab.reload()
   expect aisle_order(tab) == original_order and first_bays(tab) == "A1 A2 A3 A4"
 }
+
+test "editing goes on when nothing can be saved" {
+  tab = open_page()
+  tab.set_storage_full(true)
+  tab.click("Down")
+  tab.click("Down")
+  tab.click("Undo")
+  expect aisle_order(tab) == swapped_order
+}
