@@ -16,5 +16,6 @@ b::first-letter { text-transform: uppercase }
 @media (max-width: 30rem) {
   .move-bar { padding-inline: 0.5rem }
   .move-bar :global(button svg) { display: none }
-  b { min-width: 3.5rem }
+  .move-bar > :global(button) { padding-inline: 0.5rem }
+  b { min-width: 3.5rem; font-size: 0.875rem }
 }

@@ -59,7 +59,7 @@ test "the menu shifts an aisle to the end of another zone, and leaves it be in i
 
 test "in a short window, the sheet scrolls to follow an aisle that's sent far away" {
   tab = open_page()
-  tab.resize(1280, 640)
+  tab.resize(each(1280, 390), 640)
   tab.click("To zone")
   tab.click(role(:menuitemradio, "Amber zone"))
   expect tab.bounding_box(line("a")).overlaps(tab.bounding_box(css("[role=tree]")))

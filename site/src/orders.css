@@ -42,8 +42,13 @@ dd b { font-size: 1.1rem }
 @container (33rem <= width < 44rem) {
   .figure { display: block }
   h2 { font-size: 0.85rem }
+  h2 :global(svg) { display: none }
 }
 
 @container (width < 33rem) {
   .orders { grid-template-columns: repeat(2, minmax(0, 1fr)) }
+}
+
+@media (max-width: 30rem) {
+  .totals > span { width: 100% }
 }

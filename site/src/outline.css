@@ -38,17 +38,17 @@ footer { display: grid; grid-template-columns: 1fr 6rem; align-items: center; ga
   .route-sheet { position: sticky; top: 1rem; max-height: max(30rem, 100dvh - 7.5rem) }
 }
 
-/* On a narrow screen the sheet runs its full length, and its controls stay in reach. */
+/* The outline scrolls between its two bars, and leaves some of the page to scroll by. */
 @media screen and (width <= 62rem) {
-  .route-sheet :global(.move-bar) { position: sticky; top: 0; z-index: 1 }
-  .route-sheet :global(.tree-row) { scroll-margin-block: 4rem 5rem }
-  footer { position: sticky; bottom: 0 }
+  .route-sheet { max-height: max(20rem, 74svh) }
 }
 
 @media (max-width: 30rem) {
   .route-sheet { border-width: 4px }
-  .route-sheet :global(.tree-row) { padding-inline: 0 0.25rem }
-  .route-sheet :global(.tree-arrow) { margin-inline-start: calc(var(--depth) * 4px) }
+  h2 { font-size: 1rem }
+
+  /* The stamps need the room, and the numbers still show the nesting. */
+  .route-sheet :global(.tree-row) { --depth: 0 !important; padding-inline-end: 0.25rem }
 }
 
 @media print {
