@@ -16,7 +16,13 @@ main { min-height: 100dvh; background: var(--concrete); color: var(--ink) }
 hgroup { flex: 1 1 24rem }
 h1 { font-size: 1.7rem; color: var(--safety-yellow) }
 .goal { margin: 0; color: inherit }
-.goal .stamp { display: inline-block; margin-block: -4px; margin-inline-end: 0.3rem; color: #86e3ac }
+
+.goal .stamp {
+  display: inline-block;
+  margin-block: -4px;
+  margin-inline-end: 0.3rem;
+  color: #86e3ac;
+}
 
 .desk {
   display: grid;
@@ -28,7 +34,12 @@ h1 { font-size: 1.7rem; color: var(--safety-yellow) }
   padding: 1rem 1.25rem;
 }
 
-.results { container-type: inline-size; display: grid; grid-template-columns: minmax(0, 1fr); gap: 0.75rem }
+.results {
+  container-type: inline-size;
+  display: grid;
+  grid-template-columns: minmax(0, 1fr);
+  gap: 0.75rem;
+}
 
 @media (max-width: 62rem) {
   .desk { grid-template-columns: minmax(0, 1fr); padding: 1rem 0.5rem }

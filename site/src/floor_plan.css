@@ -1,6 +1,19 @@
-.floor { --old-walk: #c0c7cf; border-radius: 8px; background: var(--paper); box-shadow: 0 1px 3px #0003; overflow: hidden }
+.floor {
+  --old-walk: #c0c7cf;
+  border-radius: 8px;
+  background: var(--paper);
+  box-shadow: 0 1px 3px #0003;
+  overflow: hidden;
+}
 
-header { display: flex; flex-wrap: wrap; align-items: center; gap: 0.4rem 1rem; padding: 0.55rem 0.75rem }
+header {
+  display: flex;
+  flex-wrap: wrap;
+  align-items: center;
+  gap: 0.4rem 1rem;
+  padding: 0.55rem 0.75rem;
+}
+
 h2 { margin-inline-end: auto; font-size: 1.1rem }
 header button { min-width: 5.5rem }
 
@@ -22,14 +35,27 @@ text { fill: var(--ink); font-size: 12px; text-anchor: middle }
 .sign text, .dock text, .stop text { fill: white; font-size: 13px; font-weight: 700 }
 
 .rack { cursor: pointer }
-.rack rect { fill: var(--zone-tint); fill-opacity: 0.45; stroke: var(--zone); stroke-opacity: 0.3; transition: fill 0.3s }
+
+.rack rect {
+  fill: var(--zone-tint);
+  fill-opacity: 0.45;
+  stroke: var(--zone);
+  stroke-opacity: 0.3;
+  transition: fill 0.3s;
+}
+
 .rack text { fill: var(--faint-ink) }
 .rack .stock { opacity: 0.4 }
 .rack .code { font-weight: 700 }
 .rack.wanted rect { fill-opacity: 1; stroke-opacity: 1; stroke-width: 2 }
 .rack.wanted text { fill: var(--ink); font-weight: 700 }
 .rack.wanted .stock { opacity: 1 }
-.rack.selected rect { outline: 2.5px solid var(--safety-yellow); outline-offset: 1px; border-radius: 3px }
+
+.rack.selected rect {
+  outline: 2.5px solid var(--safety-yellow);
+  outline-offset: 1px;
+  border-radius: 3px;
+}
 
 polyline { fill: none; stroke-linejoin: round; stroke-linecap: round }
 .walk-before { stroke: var(--old-walk); stroke-width: 12 }

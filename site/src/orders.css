@@ -12,7 +12,16 @@
 }
 
 h2 { font-size: 1rem }
-h2 button { all: unset; display: flex; align-items: center; justify-content: space-between; width: 100%; cursor: pointer }
+
+h2 button {
+  all: unset;
+  display: flex;
+  align-items: center;
+  justify-content: space-between;
+  width: 100%;
+  cursor: pointer;
+}
+
 h2 button[aria-pressed=false] :global(svg) { opacity: 0.35 }
 
 /* The heading's button covers the whole box. */
@@ -28,7 +37,15 @@ dd { margin: 0; white-space: nowrap; font-family: var(--font-heading) }
 dd b { font-size: 1.1rem }
 .before { color: var(--faint-ink) }
 
-.delta { padding: 1px 4px; border-radius: 3px; color: white; font-size: 0.9em; font-weight: 700; vertical-align: 0.1em }
+.delta {
+  padding: 1px 4px;
+  border-radius: 3px;
+  color: white;
+  font-size: 0.9em;
+  font-weight: 700;
+  vertical-align: 0.1em;
+}
+
 .better { background: var(--good-green) }
 .worse { background: var(--stamp-red) }
 

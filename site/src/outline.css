@@ -27,9 +27,23 @@ h2 { margin-inline-end: auto }
 .route-sheet :global(.tree) { min-height: 0; border: 0; border-radius: 0; background: none }
 .route-sheet :global(.tree-row) { border-radius: 0; box-shadow: inset 0 -1px var(--rule) }
 .route-sheet :global(.tree-text) { flex: 1; overflow: visible }
-.route-sheet :global(.tree-row[aria-selected=true]) { background: var(--highlight); color: inherit; font-weight: inherit }
 
-footer { display: grid; grid-template-columns: 1fr 6rem; align-items: center; gap: 0.5rem; padding: 0.5rem 0.75rem; border-top: 2px solid var(--ink); background: var(--paper) }
+.route-sheet :global(.tree-row[aria-selected=true]) {
+  background: var(--highlight);
+  color: inherit;
+  font-weight: inherit;
+}
+
+footer {
+  display: grid;
+  grid-template-columns: 1fr 6rem;
+  align-items: center;
+  gap: 0.5rem;
+  padding: 0.5rem 0.75rem;
+  border-top: 2px solid var(--ink);
+  background: var(--paper);
+}
+
 .notice { min-height: 2lh; margin: 0; align-content: center; font-size: 0.82rem }
 .notice .stamp { display: inline-block; margin-block: -3px }
 .detail { display: block }
@@ -53,6 +67,10 @@ footer { display: grid; grid-template-columns: 1fr 6rem; align-items: center; ga
 
 @media print {
   .route-sheet { border: 0; box-shadow: none; print-color-adjust: exact }
-  .route-sheet::before, .route-sheet :global(.move-bar), header :global(button), footer { display: none }
+
+  .route-sheet::before, .route-sheet :global(.move-bar), header :global(button), footer {
+    display: none;
+  }
+
   .route-sheet :global(.tree-row[aria-selected=true]) { background: none }
 }

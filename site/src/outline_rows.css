@@ -1,4 +1,12 @@
-.line { display: flex; flex: 1; align-items: center; gap: 0.45rem; min-width: 0; white-space: nowrap }
+.line {
+  display: flex;
+  flex: 1;
+  align-items: center;
+  gap: 0.45rem;
+  min-width: 0;
+  white-space: nowrap;
+}
+
 .line-number { font: 0.75rem var(--font-typed); color: var(--faint-ink) }
 .bay-code { font: 700 0.85rem var(--font-typed) }
 
@@ -15,7 +23,14 @@
 .direction { font-size: 0.78rem; font-style: italic; color: var(--faint-ink) }
 .direction.turned { color: var(--primary-text); font-weight: 600 }
 
-.handling { padding: 0 0.35rem; border: 1px solid; border-radius: 1rem; font-size: 0.68rem; line-height: 1.35 }
+.handling {
+  padding: 0 0.35rem;
+  border: 1px solid;
+  border-radius: 1rem;
+  font-size: 0.68rem;
+  line-height: 1.35;
+}
+
 .is-fragile { border-style: dashed; color: var(--faint-ink) }
 .is-heavy { border-color: transparent; background: #4b535b; color: white }
 
@@ -30,5 +45,12 @@
 
 @media (max-width: 30rem) {
   .line { gap: 0.3rem }
-  .stamp { padding-inline: 3px; font-size: 0.68rem; letter-spacing: 0; text-align: center; white-space: normal }
+
+  .stamp {
+    padding-inline: 3px;
+    font-size: 0.68rem;
+    letter-spacing: 0;
+    text-align: center;
+    white-space: normal;
+  }
 }
