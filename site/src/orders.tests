@@ -28,3 +28,10 @@ test "changes restack the totes, and each figure is compared with the original s
   expect tab.texts(css("[data-order=hall] dd")) == ["2 → 1 −1", "124 → 124 m"]
   expect totals(tab) == ["7 → 5 −2", "494 → 512 m +18"]
 }
+
+test "a screen reader is told each tote's stack, and what's crushed in it" {
+  tab = open_page()
+  reverse_aisle(tab, "e")
+  expect tab.name_of(css("[data-order=hall] svg[role=img]"))
+    == "From the bottom: Crisps (crushed), Bean tins, Detergent, Sponges, Light bulbs, Tea bags"
+}

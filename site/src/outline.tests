@@ -133,3 +133,10 @@ test "a finger rests on an aisle to drag it, and an interrupted touch moves noth
     expect first_bays(tab) == "A1 A2 A3 A4"
   }
 }
+
+test "a stamp's tooltip names the other goods" {
+  tab = open_page()
+  tab.hover(css("[data-branch=a1] .stamp"))
+  wait(1s)
+  expect tab.is_visible("Crushed by tomato tins, soup tins, water")
+}
