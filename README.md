@@ -39,7 +39,8 @@ These are proved, for every sheet that any changes can lead to:
   stretch and the adding up of the totals are only tested.
 - Stamps are worked out for both bays wherever a heavy good is above a fragile one in a tote, and
   for no others.
-- A suggested sheet has a lower total crushed, or the same total and a shorter walk.
+- A suggested sheet has a lower total crushed, or the same total and a shorter walk. This proof
+  assumes that working out the totals doesn't panic.
 
 The rest is only tested: turning a drag or a button into a move, that a suggestion is the best
 single move and leads to the sheet that it promises, undo, saving, the replay, and all that's drawn.
