@@ -32,8 +32,8 @@ These are proved, for every sheet that any changes can lead to:
   zone, or a zone inside something. The sheet is then unchanged. Any other move puts its branch where
   it was sent, and leaves the rest in order.
 - Reversing an aisle reverses its bays and nothing else, and doing it twice restores the sheet exactly.
-- A tote holds each of its order's goods once, in the route's order, and nothing else. That the
-  route reads the sheet from top to bottom is only tested.
+- The route takes the bays in the order of their line numbers.
+- A tote holds each of its order's goods once, in the route's order, and nothing else.
 - A walk goes from the dock to each bay's fixed place and back, by aisles and cross lanes. No way
   between two stops that keeps to those is shorter. The places themselves, the length of a straight
   stretch and the adding up of the totals are only tested.

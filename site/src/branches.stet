@@ -72,6 +72,13 @@ pub fn position_of(sheet: Sheet, branch: Branch) -> Size {
 
 // The branch's number on the sheet, such as "2.1.3".
 pub fn number_of(sheet: Sheet, branch: Branch) -> Text {
+  // These are the numbers that the route is proved to follow.
+  claim result == match branch {
+    :zone(zone) => "{sheet.zone_number(zone)}"
+    :aisle(aisle) => "{sheet.zone_number(sheet.zone_of(aisle))}.{sheet.aisle_number(aisle)}"
+    :bay(bay) => "{sheet.zone_number(sheet.zone_of(bay.aisle))}.{sheet.aisle_number(bay.aisle)}.{sheet.bay_number(bay)}"
+  }
+
   number = position_of(sheet, branch) + 1
   parent = parent_of(sheet, branch) else return "{number}"
   "{number_of(sheet, parent)}.{number}"

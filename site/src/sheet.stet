@@ -3,6 +3,8 @@
 import json { Json }
 import ./floor { Aisle, Bay }
 
+part proofs/sheet
+
 // A zone is only a heading on the sheet, and any aisle can be put under it.
 pub table Zone | title: Str {
   blue         | "Blue zone"
@@ -97,9 +99,35 @@ pub fn Sheet.zone_of(self, aisle: Aisle) -> Zone {
   Zone.all.first_where(zone => @aisles_in(zone).has(aisle)) else panic("every aisle has a zone")
 }
 
+// Where an item comes in a list, counting from 1.
+spec fn rank<T: Equal>(items: [T], item: T) -> Int { (items.find(item) else items.size) + 1 }
+
+// A bay on line 2.1.3 has the zone number 2, the aisle number 1 and the bay number 3.
+pub spec fn Sheet.zone_number(self, zone: Zone) -> Int { rank(@zones, zone) }
+
+pub spec fn Sheet.aisle_number(self, aisle: Aisle) -> Int {
+  rank(@aisles_in(@zone_of(aisle)), aisle)
+}
+
+pub spec fn Sheet.bay_number(self, bay: Bay) -> Int { rank(@bays_in(bay.aisle), bay) }
+
+spec fn Sheet.is_aisle_above(self, one: Aisle, other: Aisle) -> Bool {
+  if @zone_of(one) == @zone_of(other) { return @aisle_number(one) < @aisle_number(other) }
+  @zone_number(@zone_of(one)) < @zone_number(@zone_of(other))
+}
+
+// Whether the first bay has the lower line number.
+pub spec fn Sheet.is_bay_above(self, one: Bay, other: Bay) -> Bool {
+  if one.aisle == other.aisle { return @bay_number(one) < @bay_number(other) }
+  @is_aisle_above(one.aisle, other.aisle)
+}
+
 // The aisles, from the top of the sheet to the bottom.
 pub fn Sheet.aisles(self) -> List<Aisle> {
   claim every aisle: Aisle { result.count_of(aisle) == 1 }
+  claim every later in 0..result.size {
+    every earlier in 0..later { @is_aisle_above(result[earlier], result[later]) }
+  }
 
   prove every aisle: Aisle {
     @zones.flat_map(zone => @aisles_in(zone)).count_of(aisle) == 1
@@ -107,6 +135,7 @@ pub fn Sheet.aisles(self) -> List<Aisle> {
     aisle_comes_with_its_zone(self, @zones, aisle)
   }
 
+  proof aisles_come_in_order(self, @zones.size)
   @zones.flat_map(zone => @aisles_in(zone))
 }
 
@@ -115,29 +144,18 @@ pub fn Sheet.route(self) -> List<Bay> {
   // However the sheet is arranged, no bay is missed or visited twice.
   claim every bay: Bay { result.count_of(bay) == 1 }
 
+  // The line numbers only go up, which leaves just one order for the bays to come in.
+  claim every later in 0..result.size {
+    every earlier in 0..later { @is_bay_above(result[earlier], result[later]) }
+  }
+
   aisles = @aisles()
   prove every bay: Bay { aisles.flat_map(aisle => @bays_in(aisle)).count_of(bay) == 1 } by {
     bay_comes_with_its_aisle(self, aisles, bay)
   }
 
+  proof bays_come_in_order(self, aisles)
   aisles.flat_map(aisle => @bays_in(aisle))
-}
-
-proof fn aisle_comes_with_its_zone(sheet: Sheet, zones: [Zone], aisle: Aisle) {
-  claim zones.flat_map(zone => sheet.aisles_in(zone)).count_of(aisle)
-    == zones.count_of(sheet.zone_of(aisle))
-
-  if zones.size > 0 {
-    aisle_comes_with_its_zone(sheet, zones[..zones.size - 1], aisle)
-  }
-}
-
-proof fn bay_comes_with_its_aisle(sheet: Sheet, aisles: [Aisle], bay: Bay) {
-  claim aisles.flat_map(aisle => sheet.bays_in(aisle)).count_of(bay) == aisles.count_of(bay.aisle)
-
-  if aisles.size > 0 {
-    bay_comes_with_its_aisle(sheet, aisles[..aisles.size - 1], bay)
-  }
 }
 
 spec fn keeps_outline(move: Move) -> Bool {
