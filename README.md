@@ -35,8 +35,8 @@ These are proved, for every sheet that any changes can lead to:
 - The route takes the bays in the order of their line numbers.
 - A tote holds each of its order's goods once, in the route's order, and nothing else.
 - A walk goes from the dock to each bay's fixed place and back, by aisles and cross lanes. No way
-  between two stops that keeps to those is shorter. The places themselves, the length of a straight
-  stretch and the adding up of the totals are only tested.
+  between two stops that keeps to those is shorter, and a tote's metres are the sum of those ways.
+  The places themselves and the adding up of the totals are only tested.
 - Stamps are worked out for both bays wherever a heavy good is above a fragile one in a tote, and
   for no others.
 - A suggested sheet has a lower total crushed, or the same total and a shorter walk. This proof

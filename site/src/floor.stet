@@ -60,6 +60,10 @@ pub fn Bay.code(self) -> Text { "{@aisle.letter}{@number}" }
 
 // Where the picker stands to reach this bay.
 pub fn Bay.spot(self) -> Spot {
+  // It's in the bay's own aisle and no other, and off the cross lanes.
+  claim every aisle: Aisle { (result.x == aisle.x) == (aisle == @aisle) }
+  claim front_lane < result.y < back_lane
+
   Spot { x: @aisle.x, y: first_bay_y + (@number - 1) * bay_length }
 }
 
@@ -67,5 +71,7 @@ pub fn Bay.spot(self) -> Spot {
 pub fn Aisle.bays(self) -> List<Bay> { Bay.all.filter(bay => bay.aisle == self) }
 
 expect Bay.b3.spot() == Spot { x: 12, y: 8 }
+expect Aisle.all.map(aisle => aisle.x) == [6, 12, 18, 24, 30, 36]
+expect Aisle.all.all(aisle => aisle.bays().map(bay => bay.spot().y) == [2, 5, 8, 11])
 expect Aisle.c.bays() == [:c1, :c2, :c3, :c4]
 expect Bay.all.all(bay => bay.code().lower_ascii() == bay.name)

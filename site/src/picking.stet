@@ -22,7 +22,11 @@ pub fn Tote.after_picks(self, count: Size) -> Tote {
   Tote { bays: @bays[..min(count, @bays.size)] }
 }
 
-pub fn Tote.metres(self) -> Int { walk.round_trip(@bays).sum(leg => leg.metres()) }
+pub fn Tote.metres(self) -> Int {
+  claim result == walk.trip_length(@bays)
+
+  walk.round_trip(@bays).sum(leg => leg.metres())
+}
 
 // Weight bears down through whatever lies between, so the two needn't touch.
 spec fn Tote.is_crushing(self, heavy: Bay, fragile: Bay) -> Bool {

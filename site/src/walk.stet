@@ -11,6 +11,31 @@ spec fn is_clear(from: Spot, to: Spot) -> Bool {
   is_down_aisle or is_along_lane
 }
 
+// The length of a path whose stretches are all clear. It mustn't use `gap`, which it checks.
+spec fn length(path: [Spot]) -> Int {
+  if path.size < 2 { 0 } else { stretch_length(path[0], path[1]) + length(path[1..]) }
+}
+
+spec fn stretch_length(from: Spot, to: Spot) -> Int {
+  if from.x == to.x { span(from.y, to.y) } else { span(from.x, to.x) }
+}
+
+spec fn span(one: Int, other: Int) -> Int { max(one, other) - min(one, other) }
+
+// How far it is on foot: straight down the aisle, or else round the nearer end of the racks.
+spec fn distance(from: Spot, to: Spot) -> Int {
+  if from.x == to.x { return span(from.y, to.y) }
+  by_front = span(from.y, front_lane) + span(front_lane, to.y)
+  by_back = span(from.y, back_lane) + span(back_lane, to.y)
+  span(from.x, to.x) + min(by_front, by_back)
+}
+
+// How far it is from the dock to each of these bays in turn, and back.
+pub spec fn trip_length(bays: [Bay]) -> Int {
+  stops = [dock] + bays.map(bay => bay.spot()) + [dock]
+  range_list(0, stops.size - 1).sum(i => distance(stops[i], stops[i + 1]))
+}
+
 // The way from one stop to the next, in three straight stretches: to the depth `crossing`, across,
 // and on to the stop. Within one aisle, the first two have no length.
 pub data Leg { from: Spot, to: Spot, crossing: Depth }
@@ -21,6 +46,8 @@ fn Leg.second_corner(self) -> Spot { Spot { x: @to.x, y: @crossing } }
 pub fn Leg.spots(self) -> [Spot; 4] { [@from, @first_corner(), @second_corner(), @to] }
 
 pub fn Leg.metres(self) -> Int {
+  claim result == length(@spots())
+
   [start, first, second, end] = @spots()
   gap(start, first) + gap(first, second) + gap(second, end)
 }
@@ -42,6 +69,7 @@ pub fn round_trip(bays: [Bay]) -> List<Leg> {
   }
 
   claim every leg in result { leg == shortest_leg(leg.from, leg.to) }
+  claim every leg in result { leg.metres() == distance(leg.from, leg.to) }
 
   // The picker is never sent through a rack.
   claim every leg in result {
@@ -55,11 +83,8 @@ pub fn round_trip(bays: [Bay]) -> List<Leg> {
   })
 }
 
-spec fn length(path: [Spot]) -> Int {
-  if path.size < 2 { 0 } else { gap(path[0], path[1]) + length(path[1..]) }
-}
-
-// No path that keeps out of the racks is shorter than the leg, however many turns it takes.
+// No path that keeps out of the racks is shorter than the leg, however many turns it takes. This
+// also vouches for `distance`, which each leg of a trip is proved to equal.
 pub proof fn no_way_is_shorter(path: [Spot]) {
   require path.size > 0
   require every i in 1..path.size { is_clear(path[i - 1], path[i]) }
