@@ -36,11 +36,12 @@ These are proved, for every sheet that any changes can lead to:
 - A tote holds each of its order's goods once, in the route's order, and nothing else.
 - A walk goes from the dock to each bay's fixed place and back, by aisles and cross lanes. No way
   between two stops that keeps to those is shorter, and a tote's metres are the sum of those ways.
-  The places themselves and the adding up of the totals are only tested.
+  The places themselves are only tested.
+- A tote's crushed figure counts each fragile good that's below a heavy one, once. The totals add up
+  the four totes' figures, and the total crushed is 0 just when nothing is.
 - Stamps are worked out for both bays wherever a heavy good is above a fragile one in a tote, and
   for no others.
-- A suggested sheet has a lower total crushed, or the same total and a shorter walk. This proof
-  assumes that working out the totals doesn't panic.
+- A suggested sheet has a lower total crushed, or the same total and a shorter walk.
 
 The rest is only tested: turning a drag or a button into a move, that a suggestion is the best
 single move and leads to the sheet that it promises, undo, saving, the replay, and all that's drawn.

@@ -5,7 +5,8 @@ import ./sheet { Sheet }
 import ./walk
 
 // The bays that an order's goods came from. The first was picked first, and lies at the bottom.
-pub data Tote { bays: List<Bay> }
+pub type Tote { pub readonly bays: List<Bay> }
+  claim every bay: Bay { @bays.count_of(bay) <= 1 }
 
 pub fn pick(sheet: Sheet, order: Order) -> Tote {
   claim result.bays == sheet.route().filter(bay => order.bays.has(bay))
@@ -43,10 +44,18 @@ fn Tote.crushes(self, heavy: Bay, fragile: Bay) -> Bool {
   @bays[height + 1..].has(heavy)
 }
 
+spec fn Tote.is_crushed(self, bay: Bay) -> Bool {
+  any heavy: Bay { @is_crushing(heavy, bay) }
+}
+
+spec fn Tote.is_unharmed(self) -> Bool {
+  every bay: Bay { not @is_crushed(bay) }
+}
+
 // The goods that are spoiled. Each counts once, however much lands on it.
 pub fn Tote.crushed(self) -> List<Bay> {
   claim every bay: Bay {
-    result.has(bay) == any heavy: Bay { @is_crushing(heavy, bay) }
+    result.count_of(bay) == if @is_crushed(bay) { 1 } else { 0 }
   }
 
   @bays.filter(fragile => @bays.any(heavy => @crushes(heavy, fragile)))
@@ -74,14 +83,38 @@ pub fn stamps(totes: [Tote], bay: Bay) -> Stamps {
 }
 
 // A tote for each of `Order.all`.
-pub fn pick_all(sheet: Sheet) -> List<Tote> { Order.all.map(order => pick(sheet, order)) }
+pub fn pick_all(sheet: Sheet) -> List<Tote> {
+  claim result.size == Order.all.size
+  claim every order: Order { result[Int(order)] == pick(sheet, order) }
+
+  Order.all.map(order => pick(sheet, order))
+}
 
 pub data Score { crushed: Int, metres: Int }
 
-pub fn Tote.score(self) -> Score { Score { crushed: @crushed().size, metres: @metres() } }
+pub fn Tote.score(self) -> Score {
+  claim result.crushed == @bays.count(bay => @is_crushed(bay))
+  claim result.metres == walk.trip_length(@bays)
+  claim (result.crushed == 0) == @is_unharmed()
+
+  // These bounds only serve to show that the totals can't overflow.
+  claim 0 <= result.crushed <= Bay.all.size and 0 <= result.metres <= 10_000
+
+  proof pigeonhole(@bays, bay => bay, Bay.all)
+  Score { crushed: @crushed().size, metres: @metres() }
+}
 
 // The totals over all the sample orders.
 pub fn score(sheet: Sheet) -> Score {
+  claim result.crushed == Order.all.sum(order => pick(sheet, order).score().crushed)
+  claim result.metres == Order.all.sum(order => pick(sheet, order).score().metres)
+
+  // The page says "Nothing crushed" just when no tote has a heavy good above a fragile one.
+  claim (result.crushed == 0) == every order: Order { pick(sheet, order).is_unharmed() }
+
+  claim never panics
+  claim terminates
+
   scores = pick_all(sheet).map(tote => tote.score())
   Score { crushed: scores.sum(part => part.crushed), metres: scores.sum(part => part.metres) }
 }
