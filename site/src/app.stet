@@ -5,6 +5,9 @@ import ./orders { Orders, Totals }
 import ./outline { Outline }
 import ./planner
 
+// Nothing else can save a sheet, so the claims of `planner.make` cover what's saved too.
+claim never uses Storage.set except [planner.switch_to]
+
 view Page() {
   <main class="light" on.keydown={commands.press(event)}>
     <header class="masthead">

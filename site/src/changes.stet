@@ -2,18 +2,40 @@
 import ./branches { children_of, depth_of, name_of, number_of, parent_of, position_of }
 import ./floor { Aisle }
 import ./picking { Score }
-import ./sheet { Branch, Move, Refusal, Sheet }
+import ./sheet { Branch, Move, Refusal, Sheet, is_after_move, is_after_reversal, keeps_outline }
 
 pub type Change = move(Move) | reverse(Aisle)
 
+pub spec fn is_allowed(change: Change) -> Bool {
+  match change {
+    :move(move) => keeps_outline(move)
+    :reverse(_) => true
+  }
+}
+
 // Returns the sheet with the change made, or fails with a Refusal.
 pub fn applied(take sheet: Sheet, change: Change) -> Sheet {
+  claim succeeds == is_allowed(change)
+  claim if succeeds {
+    match change {
+      :move(move) => is_after_move(result, old sheet, move)
+      :reverse(aisle) => is_after_reversal(result, old sheet, aisle)
+    }
+  }
+
+  claim never panics
+  claim terminates
+
   match change {
     :move(move) => sheet.move(move)
     :reverse(aisle) => sheet.reverse(aisle)
   }
 
   sheet
+}
+
+pub proof fn reversing_twice_restores(sheet: Sheet, aisle: Aisle) {
+  claim identical(applied(applied(sheet, :reverse(aisle)), :reverse(aisle)), sheet)
 }
 
 pub type Way = up | down

@@ -5,7 +5,9 @@ test "the corner shop's walk, leg by leg" {
   expect pick(Sheet.original(), :shop).metres() == 8 + 9 + 19 + 9 + 19 + 25 + 41
 
   // With aisle B reversed, B4 is just round the corner from A4, but D3 is further from B1.
-  expect pick(Sheet.original().reversed(:b), :shop).metres() == 8 + 9 + 10 + 9 + 22 + 25 + 41
+  var sheet = Sheet.original()
+  sheet.reverse(:b)
+  expect pick(sheet, :shop).metres() == 8 + 9 + 10 + 9 + 22 + 25 + 41
 }
 
 test "a heavy good crushes through an ordinary one, but never upward" {

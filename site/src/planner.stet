@@ -37,6 +37,21 @@ pub fn select(branch: Branch) { @selected = branch }
 pub fn show_order(order: Order) { @shown_order = order }
 
 pub fn make(change: Change) {
+  spec was = old @current
+  spec has_effect = changes.is_allowed(change) and changes.applied(was, change) != was
+
+  // A change that's refused, or that moves nothing, leaves the sheet, Undo and Redo alone.
+  claim if not has_effect {
+    switch_to never called and identical(@history, old @history) and @selected == old @selected
+  }
+
+  claim @notice is some(shown) and shown.is_refusal == not changes.is_allowed(change)
+
+  // Any other switches to just the sheet that `applied` gives, as one step of Undo.
+  claim if has_effect { switch_to.calls.size == 1 and History.record.calls.size == 1 }
+  claim before switch_to(after, _) { changes.applied(was, change) returned after }
+  claim before History<Sheet>.record(_, earlier) { earlier == was }
+
   after = changes.applied(@current, change) catch refusal {
     @notice = Notice {
       headline: changes.explain(refusal),
@@ -52,12 +67,12 @@ pub fn make(change: Change) {
     return
   }
 
+  @history.record(@current)
   @selected = match change {
     :move(move) => move.branch
     :reverse(aisle) => :aisle(aisle)
   }
 
-  @history.record(@current)
   switch_to(after, changes.describe(change, after))
 }
 
@@ -96,8 +111,8 @@ pub fn redo() {
 
 fn switch_to(after: Sheet, headline: Str) {
   detail = changes.describe_effect(@score, picking.score(after))
-  @notice = Notice { headline: "{headline}.", detail }
   @saved.set(after.saved())
+  @notice = Notice { headline: "{headline}.", detail }
 }
 
 // Otherwise Undo would wipe out what was done in the other tab.

@@ -54,6 +54,9 @@ pub fn Sheet.saved(self) -> Saved {
 
 // Returns none if what was saved breaks a rule.
 pub fn Sheet.restore(saved: Saved) -> Sheet? {
+  claim never panics
+  claim terminates
+
   Saved { zones, zone_aisles, aisle_bays } = saved
   has_zones = Zone.all.all(zone => occurrences(zones, zone) == 1)
   has_aisles = Aisle.all.all(aisle => zone_aisles.sum(aisles => occurrences(aisles, aisle)) == 1)
@@ -158,7 +161,7 @@ pub fn Sheet.route(self) -> List<Bay> {
   aisles.flat_map(aisle => @bays_in(aisle))
 }
 
-spec fn keeps_outline(move: Move) -> Bool {
+pub spec fn keeps_outline(move: Move) -> Bool {
   match move.branch {
     :zone(_) => move.into is none
     :aisle(_) => move.into is some(:zone(_))
@@ -173,7 +176,7 @@ spec fn is_placed<T: Equal + Copy>(after: [T], before: [T], item: T, at: Int) ->
 }
 
 // The branch is where it was sent, and nothing else has changed places.
-spec fn is_after_move(after: Sheet, before: Sheet, move: Move) -> Bool {
+pub spec fn is_after_move(after: Sheet, before: Sheet, move: Move) -> Bool {
   match move.branch {
     :zone(zone) => is_placed(after.zones, before.zones, zone, move.at)
       and after.zone_aisles == before.zone_aisles
@@ -228,22 +231,18 @@ fn placed<T: Key + Copy + Owned>(items: [T], item: T, at: Size) -> List<T> {
   others
 }
 
-pub fn Sheet.reverse(edit self, aisle: Aisle) {
-  claim @bays_in(aisle) == (old self).bays_in(aisle).reversed()
-  claim every other: Aisle {
-    other == aisle or @bays_in(other) == (old self).bays_in(other)
-  }
+// The aisle's bays are in the opposite order, and nothing else has changed places.
+pub spec fn is_after_reversal(after: Sheet, before: Sheet, aisle: Aisle) -> Bool {
+  after.bays_in(aisle) == before.bays_in(aisle).reversed()
+    and after.zones == before.zones
+    and after.zone_aisles == before.zone_aisles
+    and every other: Aisle {
+      other == aisle or after.bays_in(other) == before.bays_in(other)
+    }
+}
 
-  claim @zones == old @zones and @zone_aisles == old @zone_aisles
+pub fn Sheet.reverse(edit self, aisle: Aisle) {
+  claim is_after_reversal(self, old self, aisle)
 
   @aisle_bays[Int(aisle)].reverse()
-}
-
-pub fn Sheet.reversed(take self, aisle: Aisle) -> Sheet {
-  @reverse(aisle)
-  self
-}
-
-pub proof fn reversing_twice_restores(sheet: Sheet, aisle: Aisle) {
-  claim identical(sheet.reversed(aisle).reversed(aisle), sheet)
 }

@@ -9,7 +9,8 @@ test "a zone takes its aisles with it" {
 }
 
 test "an aisle takes its bays into another zone, in their present order" {
-  var sheet = Sheet.original().reversed(:f)
+  var sheet = Sheet.original()
+  sheet.reverse(:f)
   sheet.move(Move { branch: :aisle(:f), into: :zone(:blue), at: 0 })
   expect letters(sheet) == "FABCDE" and sheet.zone_of(:f) == :blue
   expect sheet.route()[..5] == [:f4, :f3, :f2, :f1, :a1]
