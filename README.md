@@ -57,6 +57,8 @@ The page tests read back the outline, the stamps, the stacks, the figures and th
 - "Before" is always the original sheet. The line under the sheet gives the last change's own effect.
 - A zone is only a heading, and may be left empty.
 - An aisle or a zone that's dropped inside another goes just before or after it, whichever is nearer.
+  That goes by the lines of the unfolded sheet, and a tie goes before. A drop on the middle of a
+  heading counts as one at the end of its branch.
 - A folded branch shows how many stamps it hides, and is printed folded.
 - A saved sheet that breaks a rule gives way to the original. A change in another tab clears Undo.
 

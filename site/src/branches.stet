@@ -36,12 +36,6 @@ pub fn title_of(branch: Branch) -> Text {
   }
 }
 
-pub table depth_of(branch: Branch) -> Int {
-  :zone(_)  => 0
-  :aisle(_) => 1
-  :bay(_)   => 2
-}
-
 pub fn parent_of(sheet: Sheet, branch: Branch) -> Branch? {
   match branch {
     :zone(_) => none

@@ -1,6 +1,6 @@
 // The changes that the controls ask for, and the words that report them.
-import ./branches { children_of, depth_of, name_of, number_of, parent_of, position_of }
-import ./floor { Aisle }
+import ./branches { children_of, name_of, number_of, parent_of, position_of }
+import ./floor { Aisle, bays_per_aisle }
 import ./picking { Score }
 import ./sheet { Branch, Move, Refusal, Sheet, is_after_move, is_after_reversal, keeps_outline }
 
@@ -57,18 +57,38 @@ fn next_position(sheet: Sheet, branch: Branch, way: Way) -> Size? {
 
 // The move that puts a branch under `into`, just ahead of `before`, or else last.
 pub fn put(sheet: Sheet, branch: Branch, into: Branch?, before: Branch? = none) -> Move {
-  others = children_of(sheet, into).filter(other => other != branch)
-  Move { branch, into, at: others.find_where(other => before == other) else others.size }
+  children = children_of(sheet, into)
+  ahead = children[..children.find_where(child => before == child) else children.size]
+  Move { branch, into, at: ahead.count(other => other != branch) }
 }
 
 // Most lines of the sheet are bays, so that's where a dragged aisle or zone tends to be let go.
-// This lifts such a move out to the nearer end of the branch that it fell in.
-pub fn lifted(sheet: Sheet, move: Move) -> Move {
-  host = move.into else return move
-  if depth_of(host) < depth_of(move.branch) or host == move.branch { return move }
+// This lifts such a move out to the nearer end of the aisle or the zone that it fell in.
+fn lifted(sheet: Sheet, move: Move) -> Move {
+  match (move.branch, move.into) {
+    (:aisle(_), some(:aisle(aisle))) => beside(sheet, move, :aisle(aisle), bays_above: move.at)
+    (:zone(_), some(:zone(zone))) => {
+      beside(sheet, move, :zone(zone), bays_above: Int(move.at) * bays_per_aisle)
+    }
+    (:zone(_), some(:aisle(aisle))) => {
+      bays_above = Int(position_of(sheet, :aisle(aisle))) * bays_per_aisle + move.at
+      beside(sheet, move, :zone(sheet.zone_of(aisle)), bays_above)
+    }
+    else => move
+  }
+}
+
+// `bays_above` is how many of the host's bays are above the place where the branch was let go.
+fn beside(sheet: Sheet, move: Move, host: Branch, bays_above: Int) -> Move {
+  if host == move.branch { return move }
+  aisles = if host is :zone(zone) { sheet.aisles_in(zone).size } else { 1 }
   ahead = put(sheet, move.branch, parent_of(sheet, host), before: host)
-  is_nearer_top = move.at * 2 < children_of(sheet, host).size
-  lifted(sheet, if is_nearer_top { ahead } else { Move { ..ahead, at: ahead.at + 1 } })
+  if bays_above * 2 < aisles * bays_per_aisle { ahead } else { Move { ..ahead, at: ahead.at + 1 } }
+}
+
+// The move for a branch that's let go under `into`, just ahead of `before`, or else last.
+pub fn dropped(sheet: Sheet, branch: Branch, into: Branch?, before: Branch?) -> Move {
+  lifted(sheet, put(sheet, branch, into, before))
 }
 
 // Says what a change did, given the sheet that it left.

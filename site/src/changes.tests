@@ -1,3 +1,5 @@
+import ./helpers { random_sheet }
+
 test "a step stops at the ends of the sheet, and at the ends of a bay's aisle" {
   sheet = Sheet.original()
   expect step(sheet, each(Branch.zone(:blue), Branch.aisle(:a), Branch.bay(:c1)), :up) is none
@@ -20,4 +22,87 @@ test "a step is never refused, and the opposite step undoes it" (
   back =
     step(stepped, branch, if way == :up { :down } else { :up }) else panic("there's no way back")
   expect applied(stepped, :move(back)) == sheet
+}
+
+// A plain model of dropping. It cuts lines out of the written sheet and pastes them back in.
+
+fn lines_of(sheet: Sheet) -> List<Branch> {
+  var lines = List<Branch>()
+  for zone in sheet.zones {
+    lines.push(:zone(zone))
+    for aisle in sheet.aisles_in(zone) {
+      lines.push(:aisle(aisle))
+      for bay in sheet.bays_in(aisle) { lines.push(:bay(bay)) }
+    }
+  }
+
+  lines
+}
+
+table indent(line: Branch?) -> Int {
+  none            => 0
+  some(:zone(_))  => 1
+  some(:aisle(_)) => 2
+  some(:bay(_))   => 3
+}
+
+// Where a branch's lines start and end.
+fn extent(lines: [Branch], branch: Branch) -> (Int, Int) {
+  start = lines.find(branch) else panic("every branch has a line")
+  var end = start + 1
+  while end < lines.size and indent(lines[end]) > indent(branch) { end += 1 }
+  (start, end)
+}
+
+// A place to let go, as the tree reports it, and how many lines are above it.
+data Place { into: Branch?, before: Branch?, gap: Int }
+
+fn places_in(lines: [Branch]) -> List<Place> {
+  var places: List<Place> = [Place { into: none, before: none, gap: lines.size }]
+  for gap, line in lines {
+    parent = lines[..gap].last_where(above => indent(above) < indent(line))
+    places.push(Place { into: parent, before: line, gap })
+    if line is not :bay(_) {
+      places.push(Place { into: line, before: none, gap: extent(lines, line).1 })
+    }
+  }
+
+  places
+}
+
+// The gap that the branch should go to, or none if it should be refused.
+fn landing(lines: [Branch], branch: Branch, place: Place) -> Int? {
+  if branch is :bay(bay) and place.into != Branch.aisle(bay.aisle) { return none }
+  if branch is :aisle(_) and place.into is none { return none }
+  if indent(place.into) < indent(branch) { return place.gap }
+  host = lines[..place.gap].last_where(above => indent(above) == indent(branch))
+    else panic("a deep place is inside something")
+  if host == branch { return none }
+  (top, bottom) = extent(lines, host)
+  if place.gap - top <= bottom - place.gap { top } else { bottom }
+}
+
+fn pasted(lines: [Branch], branch: Branch, gap: Int) -> List<Branch> {
+  (start, end) = extent(lines, branch)
+  cut = lines[start..end]
+  var after = lines[..gap].filter(line => not cut.has(line))
+  after.extend(cut)
+  after + lines[gap..].filter(line => not cut.has(line))
+}
+
+test "every branch, let go at every place, lands as it does on paper" (seed: u64) {
+  set_time_limit(120s)
+  sheet = random_sheet(seed)
+  lines = lines_of(sheet)
+  for place in places_in(lines) {
+    for branch in lines {
+      change = Change.move(dropped(sheet, branch, place.into, place.before))
+      if landing(lines, branch, place) is some(gap) {
+        expect (branch, place, lines_of(applied(sheet, change)))
+          == (branch, place, pasted(lines, branch, gap))
+      } else {
+        expect applied(sheet, change) fails
+      }
+    }
+  }
 }

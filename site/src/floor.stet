@@ -52,6 +52,7 @@ pub table Bay | aisle: Aisle | number: Int {
   f4          | :f           | 4
 }
 
+pub const bays_per_aisle = 4
 const first_bay_y = 2
 const bay_length = 3
 
@@ -73,5 +74,6 @@ pub fn Aisle.bays(self) -> List<Bay> { Bay.all.filter(bay => bay.aisle == self) 
 expect Bay.b3.spot() == Spot { x: 12, y: 8 }
 expect Aisle.all.map(aisle => aisle.x) == [6, 12, 18, 24, 30, 36]
 expect Aisle.all.all(aisle => aisle.bays().map(bay => bay.spot().y) == [2, 5, 8, 11])
+expect Aisle.all.all(aisle => aisle.bays().size == bays_per_aisle)
 expect Aisle.c.bays() == [:c1, :c2, :c3, :c4]
 expect Bay.all.all(bay => bay.code().lower_ascii() == bay.name)

@@ -1,4 +1,20 @@
+import random
 import test_tabs { BrowserTab, css, open_blank_tab }
+import ./floor { Aisle }
+import ./sheet { Saved, Sheet, Zone }
+
+// Any sheet can come of this, even one whose aisles are all in one zone.
+pub fn random_sheet(seed: u64) -> Sheet {
+  var dice = random.new(seed)
+  var saved = Saved { ..Sheet.original().saved(), zone_aisles: [[], [], []] }
+  zones_in_use = 1 + dice.below(Zone.all.size)
+  for aisle in Aisle.all { saved.zone_aisles[dice.below(zones_in_use)].push(aisle) }
+  dice.shuffle(edit saved.zones)
+  dice.shuffle(edit saved.zone_aisles)
+  for edit aisles in saved.zone_aisles { dice.shuffle(edit aisles) }
+  for edit bays in saved.aisle_bays { dice.shuffle(edit bays) }
+  Sheet.restore(saved) else panic("a shuffled sheet keeps the rules")
+}
 
 // The outline only draws the rows near the screen, so this window is tall enough for them all.
 pub fn open_page() -> BrowserTab {

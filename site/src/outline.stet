@@ -27,8 +27,7 @@ fn branch_at(id: Str) -> Branch { branches.from_id(id) else panic("every row is 
 fn drop(move: movable.Move) {
   into = move.parent.map(id => branch_at(id))
   before = move.before.map(id => branch_at(id))
-  dropped = changes.put(planner.current, branch_at(move.id), into, before)
-  planner.make(:move(changes.lifted(planner.current, dropped)))
+  planner.make(:move(changes.dropped(planner.current, branch_at(move.id), into, before)))
 }
 
 const zone_ids = Zone.all.map(zone => branches.id_of(:zone(zone)))

@@ -63,6 +63,31 @@ test "an aisle or a zone that's let go among bays lands at the nearer end of the
   expect notice(tab) == "That’s where it already is."
 }
 
+test "a zone that's let go in the upper half of another goes before it, and otherwise after" {
+  tab = open_page()
+  drag(tab, "amber", above, "a4")
+  expect aisle_order(tab) == "Amber EF Blue AB Green CD"
+  drag(tab, "green", above, "f1")
+  expect aisle_order(tab) == "Amber EF Green CD Blue AB"
+}
+
+test "a bay takes nothing into itself, so a drop on the middle of one isn't refused" {
+  tab = open_page()
+  drag(tab, "a", inside, "b4")
+  expect aisle_order(tab) == "Blue BA Green CD Amber EF"
+  drag(tab, "b1", inside + 0.05, "b3")
+  expect first_bays(tab) == "B2 B3 B1 B4"
+}
+
+test "a branch that's let go just above or below itself stays where it is" {
+  tab = open_page()
+  drag(tab, "a2", below, "a1")
+  drag(tab, "a2", above, "a3")
+  drag(tab, "a1", below, "a")
+  drag(tab, "a", below, "blue")
+  expect first_bays(tab) == "A1 A2 A3 A4" and tab.is_disabled("Undo")
+}
+
 test "a zone that's been emptied still takes an aisle" {
   tab = open_page()
   drag(tab, "a", inside, "green")
