@@ -4,6 +4,8 @@ import ./floor { Aisle, bays_per_aisle }
 import ./picking { Score }
 import ./sheet { Branch, Move, Refusal, Sheet, is_after_move, is_after_reversal, keeps_outline }
 
+part proofs/changes
+
 pub type Change = move(Move) | reverse(Aisle)
 
 pub spec fn is_allowed(change: Change) -> Bool {
@@ -86,8 +88,28 @@ fn beside(sheet: Sheet, move: Move, host: Branch, bays_above: Int) -> Move {
   if bays_above * 2 < aisles * bays_per_aisle { ahead } else { Move { ..ahead, at: ahead.at + 1 } }
 }
 
+// The branch of its own kind that an aisle or a zone was let go inside, if any.
+spec fn host_of(sheet: Sheet, branch: Branch, into: Branch?) -> Branch? {
+  match (branch, into) {
+    (:aisle(_), some(:aisle(_))) | (:zone(_), some(:zone(_))) => into
+    (:zone(_), some(:aisle(aisle))) => Branch.zone(sheet.zone_of(aisle))
+    else => none
+  }
+}
+
 // The move for a branch that's let go under `into`, just ahead of `before`, or else last.
+// proofs/changes.stet says where it lands.
 pub fn dropped(sheet: Sheet, branch: Branch, into: Branch?, before: Branch?) -> Move {
+  claim result.branch == branch
+
+  // A bay is refused anywhere but in its own aisle. An aisle is refused outside every zone, and
+  // nothing goes inside itself or a bay.
+  claim keeps_outline(result) == match (branch, into) {
+    (:bay(bay), _) => into == Branch.aisle(bay.aisle)
+    (:aisle(_), none) | (_, some(:bay(_))) => false
+    else => host_of(sheet, branch, into) != branch
+  }
+
   lifted(sheet, put(sheet, branch, into, before))
 }
 
