@@ -10,6 +10,17 @@ fn is_better(one: Score, other: Score) -> Bool {
   (one.crushed, one.metres) < (other.crushed, other.metres)
 }
 
+spec fn is_no_better(one: Score, other: Score) -> Bool {
+  one.crushed > other.crushed or (one.crushed == other.crushed and one.metres >= other.metres)
+}
+
+// Any reversal, or any allowed move to a place from first to last.
+spec fn is_option(sheet: Sheet, change: Change) -> Bool {
+  :move(move) = change else return true
+  changes.is_allowed(change)
+    and move.at <= branches.children_of(sheet, move.into).count(other => other != move.branch)
+}
+
 // `after` is the sheet that the change would leave.
 pub data Advice { change: Change, after: Sheet }
 
@@ -21,9 +32,27 @@ pub fn best_change(sheet: Sheet) -> Advice? {
       or (after.crushed == before.crushed and after.metres < before.metres)
   }
 
+  // "Do it" makes `change`, and the figures that were promised are those of `after`.
+  claim if result is some(advice) { changes.applied(sheet, advice.change) == advice.after }
+
+  // No single change does better. So if there's no advice, then none improves the sheet.
+  claim every rival: Change {
+    if is_option(sheet, rival) {
+      is_no_better(score(changes.applied(sheet, rival)), score(result?.after else sheet))
+    }
+  }
+
+  claim never panics
+
   var best: Advice? = none
   var best_score = score(sheet)
-  for change in candidates(sheet) {
+  options = candidates(sheet)
+  for tried, change in options {
+    invariant best_score == score(best?.after else sheet)
+    invariant every rival in options[..tried] {
+      is_no_better(score(changes.applied(sheet, rival)), best_score)
+    }
+
     after = changes.applied(sheet, change) catch _ { panic("every candidate keeps the outline") }
     after_score = score(after)
     if is_better(after_score, best_score) {
@@ -37,6 +66,8 @@ pub fn best_change(sheet: Sheet) -> Advice? {
 
 // The first of equals wins, so changes that keep an aisle's bays in a row come first.
 fn candidates(sheet: Sheet) -> List<Change> {
+  claim every change: Change { result.has(change) == is_option(sheet, change) }
+
   var found: List<Change> = Aisle.all.map(aisle => Change.reverse(aisle))
   for aisle in Aisle.all {
     for zone in Zone.all { found += moves_into(sheet, :aisle(aisle), :zone(zone)) }
@@ -48,6 +79,21 @@ fn candidates(sheet: Sheet) -> List<Change> {
 }
 
 fn moves_into(sheet: Sheet, branch: Branch, into: Branch?) -> List<Change> {
+  claim every change: Change {
+    result.has(change)
+      == (change is :move(move)
+        and move.branch == branch
+        and move.into == into
+        and move.at <= branches.children_of(sheet, into).count(other => other != branch))
+  }
+
   others = branches.children_of(sheet, into).count(other => other != branch)
-  List.filled_by(others + 1, at => Change.move(Move { branch, into, at }))
+  moves = List.filled_by(others + 1, at => Change.move(Move { branch, into, at }))
+  prove every move: Move {
+    if move.branch == branch and move.into == into and move.at <= others {
+      moves[move.at] == Change.move(move)
+    }
+  }
+
+  moves
 }

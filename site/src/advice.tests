@@ -1,4 +1,4 @@
-import test_tabs { css }
+import test_tabs { css, wait }
 import ./helpers { aisle_order, notice, open_page, reverse_aisle, totals }
 
 fn shuffled(steps: [Change]) -> Sheet {
@@ -35,6 +35,15 @@ test "a suggestion changes nothing until it's taken, and lapses with the next ch
   expect totals(tab) == ["7 → 4 −3", "494 → 530 m +36"]
   tab.click("Suggest")
   tab.click("Undo")
+  expect not tab.is_visible("Do it")
+}
+
+test "a suggestion lapses when another tab changes the sheet" with test_tabs {
+  tab = open_page()
+  tab.click("Suggest")
+  expect tab.is_visible("Do it")
+  open_page().click("Down")
+  wait(1s)
   expect not tab.is_visible("Do it")
 }
 

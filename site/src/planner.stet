@@ -77,6 +77,10 @@ pub fn make(change: Change) {
 }
 
 pub fn suggest() {
+  claim before advice.best_change(sheet) { sheet == old @current }
+  claim any advice.best_change returned found { @notice?.offer == found?.change }
+  claim switch_to never called and identical(@history, old @history)
+
   best = advice.best_change(@current) else {
     @notice = Notice {
       headline: "No single move improves this sheet.",
@@ -110,6 +114,9 @@ pub fn redo() {
 }
 
 fn switch_to(after: Sheet, headline: Str) {
+  // An offer is for one sheet, and lapses with it.
+  claim @notice?.offer is none
+
   detail = changes.describe_effect(@score, picking.score(after))
   @saved.set(after.saved())
   @notice = Notice { headline: "{headline}.", detail }
