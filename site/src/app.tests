@@ -1,5 +1,9 @@
+import json
 import test_tabs { css }
-import ./helpers { open_page }
+import ./floor { Bay }
+import ./goods { Order, good_in }
+import ./helpers { open_page, random_sheet, stack }
+import ./picking
 
 with test_tabs
 
@@ -29,4 +33,35 @@ test "random use never loses or repeats a bay" {
   tab.reload()
   codes = tab.texts(css(".line .bay-code"))
   expect codes.size == 24 and Set.of(codes).size == 24
+}
+
+test "on a shuffled sheet, the totes, the stamps and the figures follow the lines as they're drawn" {
+  set_time_limit(120s)
+  sheet = random_sheet(each(1, 2, 3, 4))
+  tab = open_page()
+  tab.store(:local, "sheet", json.encode(sheet.saved()))
+  tab.reload()
+  drawn = tab.texts(css(".line .bay-code")).filter_map(code => Bay.from_name(code.lower_ascii()))
+  expect drawn == sheet.route()
+
+  var total_crushed = 0, total_metres = 0
+  for order in Order.all {
+    picked = drawn.filter(bay => order.bays.has(bay))
+    expect stack(tab, order.name) == picked.map(bay => bay.code()).join(" ")
+    handling = picked.map(bay => good_in(bay).handling)
+    var crushed = 0
+    for level, bay in picked {
+      is_crushed = handling[level] == :fragile and handling[level..].has(:heavy)
+      is_crushing = handling[level] == :heavy and handling[..level].has(:fragile)
+      expect tab.is_visible(css("[data-branch={bay.name}] .stamp")) == (is_crushed or is_crushing)
+      if is_crushed { crushed += 1 }
+    }
+
+    metres = picking.pick(sheet, order).metres()
+    expect tab.texts(css("[data-order={order.name}] dd b")) == ["{crushed}", "{metres} m"]
+    total_crushed += crushed
+    total_metres += metres
+  }
+
+  expect tab.texts(css(".totals dd b")) == ["{total_crushed}", "{total_metres} m"]
 }

@@ -107,6 +107,34 @@ test "a drop that would break the outline is refused, and changes nothing" {
   expect tab.texts(css(".line")) == before
 }
 
+test "a bay that's let go outside its aisle leaves the sheet, what's saved, Undo and Redo alone" {
+  set_time_limit(120s)
+  tab = open_page()
+  tab.click("Down")
+  tab.click("Down")
+  tab.click("Undo")
+  (lines, saved) = (tab.texts(css(".line")), tab.stored(:local, "sheet"))
+  expect saved is not none
+
+  // These include the lines on either side of aisle C, and the first and last of the sheet.
+  for target in ["blue", "a4", "green", "d", "d1", "f4"] {
+    for index, share in [above, inside, below] {
+      // The bays take turns, so that the last refusal can't pass for this one.
+      drag(tab, "c{index + 1}", share, target)
+      expect notice(tab)
+        == "Refused Bay C{index + 1} has to stay in aisle C. The sheet is unchanged."
+      expect tab.texts(css(".line")) == lines and tab.stored(:local, "sheet") == saved
+    }
+  }
+
+  tab.click("Redo")
+  expect aisle_order(tab) == "Blue B Green ACD Amber EF" and tab.is_disabled("Redo")
+  tab.click("Undo")
+  expect tab.texts(css(".line")) == lines
+  tab.click("Undo")
+  expect aisle_order(tab) == "Blue AB Green CD Amber EF" and tab.is_disabled("Undo")
+}
+
 test "Escape calls off a drag" {
   tab = open_page()
   hold_over(tab, "f", above, "b")

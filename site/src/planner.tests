@@ -1,5 +1,10 @@
-import test_tabs { wait }
-import ./helpers { aisle_order, first_bays, line, notice, open_page, totals }
+import json
+import random
+import test_tabs { BrowserTab, css, wait }
+import ./branches
+import ./floor { Aisle, Bay }
+import ./helpers { aisle_order, first_bays, line, notice, open_page, reverse_aisle, totals }
+import ./sheet { Saved, Zone }
 
 with test_tabs
 
@@ -71,4 +76,74 @@ test "editing goes on when nothing can be saved" {
   tab.click("Down")
   tab.click("Undo")
   expect aisle_order(tab) == swapped_order
+}
+
+type Step = reverse(Aisle) | down(Branch) | leave_aisle(Bay) | undo | redo | start_over
+
+fn take_step(tab: BrowserTab, step: Step) {
+  match step {
+    :reverse(aisle) => reverse_aisle(tab, aisle.name)
+    :down(branch) => {
+      tab.click(line(branches.id_of(branch)))
+      if tab.is_enabled("Down") { tab.click("Down") }
+    }
+    :leave_aisle(bay) => {
+      tab.click(line(bay.name))
+      tab.press("alt+shift+left")
+    }
+    :undo => tab.press_in("Suggest", "ctrl+z")
+    :redo => tab.press_in("Suggest", "ctrl+y")
+    :start_over => if tab.is_enabled("Start over") { tab.click("Start over") }
+  }
+}
+
+fn stored_sheet(tab: BrowserTab) -> Sheet {
+  text = tab.stored(:local, "sheet") else return Sheet.original()
+  Sheet.restore(json.decode<Saved>(text)) else panic("what's saved breaks a rule")
+}
+
+// Checks the page after each step against a plain list of the sheets so far.
+fn check_history(steps: [Step]) {
+  tab = open_page()
+  var versions: List<Sheet> = [Sheet.original()], at = 0
+  for step in steps {
+    take_step(tab, step)
+    stored = stored_sheet(tab)
+    match step {
+      :undo => at = max(at - 1, 0)
+      :redo => at = min(at + 1, versions.size - 1)
+      :leave_aisle(_) => {}
+      else => if stored != versions[at] {
+        at += 1
+        versions.truncate(at)
+        versions.push(stored)
+      }
+    }
+
+    expect stored == versions[at]
+    expect tab.texts(css(".line .bay-code")) == stored.route().map(bay => bay.code())
+    expect tab.is_enabled("Undo") == (at > 0)
+    expect tab.is_enabled("Redo") == (at < versions.size - 1)
+  }
+}
+
+test "a change or a fresh start after Undo drops what could be redone" {
+  set_time_limit(120s)
+  next = each(Step.reverse(:c), Step.start_over)
+  check_history([:reverse(:a), :reverse(:b), :undo, next, :redo, :undo, :undo, :redo, :redo])
+}
+
+// The outline needs Chromium, where a few long sessions cost far less than many short ones.
+test "Undo, Redo and what's saved agree with a plain list of sheets" {
+  set_time_limit(120s)
+  var steps: List<Step> = Zone.all.flat_map(zone => [Step.down(:zone(zone)), :start_over])
+  for aisle in Aisle.all {
+    bay = aisle.bays()[Int(aisle) % 4]
+    steps += [:reverse(aisle), :down(:aisle(aisle)), :down(:bay(bay)), :leave_aisle(bay)]
+    steps += [:undo, :undo, :undo, :redo, :redo]
+  }
+
+  var dice = random.new(each(1, 2, 3))
+  dice.shuffle(edit steps)
+  check_history(steps)
 }
