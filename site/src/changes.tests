@@ -106,3 +106,26 @@ test "every branch, let go at every place, lands as it does on paper" (seed: u64
     }
   }
 }
+
+test "Down takes a branch past its next sibling, or an aisle past the next zone's heading" (
+  seed: u64,
+) {
+  sheet = random_sheet(seed)
+  lines = lines_of(sheet)
+  for branch in lines {
+    end = extent(lines, branch).1
+    gap: Int? = match (branch, lines.get(end)) {
+      (:aisle(_), some(:zone(_))) => end + 1
+      (_, some(next)) if indent(next) == indent(branch) => extent(lines, next).1
+      else => none
+    }
+
+    down = step(sheet, branch, :down)
+    expect (down is none) == (gap is none)
+    (some(move), some(target)) = (down, gap) else continue
+    stepped = applied(sheet, :move(move))
+    expect lines_of(stepped) == pasted(lines, branch, target)
+    up = step(stepped, branch, :up) else panic("there's no way back")
+    expect applied(stepped, :move(up)) == sheet
+  }
+}
