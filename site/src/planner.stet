@@ -116,6 +116,7 @@ pub fn redo() {
 fn switch_to(after: Sheet, headline: Str) {
   // An offer is for one sheet, and lapses with it.
   claim @notice?.offer is none
+  claim @notice is some(shown) and not shown.is_refusal
 
   detail = changes.describe_effect(@score, picking.score(after))
   @saved.set(after.saved())
