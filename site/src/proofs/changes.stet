@@ -77,7 +77,6 @@ proof fn bays_agree_with_lines(
 
   children = children_of(sheet, into)
   passed = children.find_where(child => before == child) else children.size
-  prove every child in children { child != branch }
   prove put(sheet, branch, into, before).at == passed
   if into is :aisle(aisle) {
     prove position_of(sheet, into) == sheet.aisle_number(aisle) - 1
@@ -91,13 +90,6 @@ proof fn aisle_has_no_extra_bays(sheet: Sheet, aisle: Aisle) {
 
   prove every bay: floor.Bay { bays.count_of(bay) <= 1 }
   prove bays.all_distinct(bay => bay)
-  prove every bay in bays { bay.aisle == aisle }
-  prove every one: floor.Bay {
-    every other: floor.Bay {
-      if one.aisle == other.aisle and one.number == other.number { one == other }
-    }
-  }
-
   pigeonhole_in_range(bays, bay => bay.number, 1, bays_per_aisle + 1)
 }
 
@@ -172,10 +164,4 @@ proof fn others_surround(items: [Branch], item: Branch, at: Int) {
   require items.get(at) == item and items.size == others.size + 1
 
   claim items == others[..at] + [item] + others[at..]
-
-  prove items == items[..at] + [item] + items[at + 1..]
-  filter_join(items[..at] + [item], items[at + 1..], other => other != item)
-  filter_join(items[..at], [item], other => other != item)
-  filter_all(items[..at], other => other != item)
-  filter_all(items[at + 1..], other => other != item)
 }

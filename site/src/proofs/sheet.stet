@@ -39,8 +39,6 @@ proof fn aisles_come_in_order(sheet: Sheet, count: Int) {
     rank_is_index(sheet.zones)
     rank_is_index(sheet.aisles_in(last))
     prove every aisle in sheet.aisles_in(last) { sheet.zone_of(aisle) == last }
-    prove aisles
-      == sheet.zones[..count - 1].flat_map(zone => sheet.aisles_in(zone)) + sheet.aisles_in(last)
   }
 }
 
@@ -61,7 +59,6 @@ proof fn bays_come_in_order(sheet: Sheet, aisles: [Aisle]) {
     rank_is_index(sheet.bays_in(last))
     prove every bay in sheet.bays_in(last) { bay.aisle == last }
     above = others.flat_map(aisle => sheet.bays_in(aisle))
-    prove every bay in above { sheet.is_aisle_above(bay.aisle, last) }
     prove bays == above + sheet.bays_in(last)
   }
 }
