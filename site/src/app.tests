@@ -35,7 +35,7 @@ test "random use never loses or repeats a bay" {
   expect codes.size == 24 and Set.of(codes).size == 24
 }
 
-test "on a shuffled sheet, the totes, the stamps and the figures follow the lines as they're drawn" {
+test "on a shuffled sheet, the totes, stamps and figures follow the lines as they're drawn" {
   set_time_limit(120s)
   sheet = random_sheet(each(1, 2, 3, 4))
   tab = open_page()

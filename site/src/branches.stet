@@ -46,6 +46,9 @@ pub fn parent_of(sheet: Sheet, branch: Branch) -> Branch? {
 
 // With no parent, these are the branches at the top level.
 pub fn children_of(sheet: Sheet, parent: Branch?) -> List<Branch> {
+  // The claims about drops and advice rest on this. `number_of`'s claim settles the order.
+  claim every branch: Branch { result.has(branch) == (parent_of(sheet, branch) == parent) }
+
   match parent {
     none => sheet.zones.map(zone => Branch.zone(zone))
     some(:zone(zone)) => sheet.aisles_in(zone).map(aisle => Branch.aisle(aisle))
@@ -70,7 +73,10 @@ pub fn number_of(sheet: Sheet, branch: Branch) -> Text {
   claim result == match branch {
     :zone(zone) => "{sheet.zone_number(zone)}"
     :aisle(aisle) => "{sheet.zone_number(sheet.zone_of(aisle))}.{sheet.aisle_number(aisle)}"
-    :bay(bay) => "{sheet.zone_number(sheet.zone_of(bay.aisle))}.{sheet.aisle_number(bay.aisle)}.{sheet.bay_number(bay)}"
+    :bay(bay) => {
+      zone = sheet.zone_of(bay.aisle)
+      "{sheet.zone_number(zone)}.{sheet.aisle_number(bay.aisle)}.{sheet.bay_number(bay)}"
+    }
   }
 
   number = position_of(sheet, branch) + 1
