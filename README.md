@@ -26,26 +26,44 @@ server, and keeps the sheet in the browser's storage.
 
 These are proved, for every sheet that any changes can lead to:
 
-- Every bay is on the route exactly once, under its own aisle, and every aisle is in one zone. That
-  goes for a sheet that's loaded from storage too.
-- A move is refused just when it would put a bay outside its aisle, an aisle anywhere but under a
-  zone, or a zone inside something. The sheet is then unchanged. Any other move puts its branch where
-  it was sent, and leaves the rest in order.
-- Reversing an aisle reverses its bays and nothing else, and doing it twice restores the sheet exactly.
-- The route takes the bays in the order of their line numbers.
-- A tote holds each of its order's goods once, in the route's order, and nothing else.
-- A walk goes from the dock to each bay's fixed place and back, by aisles and cross lanes. No way
-  between two stops that keeps to those is shorter, and a tote's metres are the sum of those ways.
-  The places themselves are only tested.
-- A tote's crushed figure counts each fragile good that's below a heavy one, once. The totals add up
-  the four totes' figures, and the total crushed is 0 just when nothing is.
-- Stamps are worked out for both bays wherever a heavy good is above a fragile one in a tote, and
-  for no others.
-- A suggested sheet has a lower total crushed, or the same total and a shorter walk.
+- **The sheet.** Every bay is on the route exactly once, under its own aisle, and every aisle is in
+  one zone. That goes for a sheet that's loaded from storage too. The route takes the bays in the
+  order of their line numbers.
+- **Moves.** A move is refused just when it would put a bay outside its aisle, an aisle anywhere but
+  under a zone, or a zone inside something. Any other move puts its branch where it was sent, and
+  leaves the rest in order.
+- **Drops.** A bay that's let go outside its aisle is refused, and so is an aisle outside every zone.
+  An aisle or a zone that's let go inside another of its kind lands at that one's nearer end. A
+  branch that's let go at its own level, ahead of another or last, lands right there.
+- **Reversing** an aisle reverses its bays and nothing else, and doing it twice restores the sheet
+  exactly.
+- **Making a change.** One that's refused, or that moves nothing, saves nothing and leaves Undo and
+  Redo as they were. Any other passes the changed sheet on to be saved, and the old one to Undo.
+- **Totes.** A tote holds each of its order's goods once, in the route's order, and nothing else.
+- **Distances.** A walk goes from the dock to each bay's fixed place and back, by aisles and cross
+  lanes. No way between two stops that keeps to those is shorter, and a tote's metres are the sum of
+  those ways.
+- **Crushing.** Stamps are worked out for both bays wherever a heavy good is above a fragile one in a
+  tote, and for no others. A tote's crushed figure counts each of those fragile goods once.
+- **Totals** add up the four totes' figures, and the total crushed is 0 just when nothing is.
+- **Suggestions.** The change that's offered leads to the sheet that it promises. That has a lower
+  total crushed, or the same total and a shorter walk, and no single move or reversal does better.
+  Nothing is offered only if none would help.
 
-The rest is only tested: turning a drag or a button into a move, that a suggestion is the best
-single move and leads to the sheet that it promises, undo, saving, the replay, and all that's drawn.
-The page tests read back the outline, the stamps, the stacks, the figures and the drawn walk.
+The proofs stop at the browser and at the facts of the warehouse. These are only tested:
+
+- Where the racks stand, what they hold and what's ordered.
+- Which place the pointer is over, which move a button or a key asks for, and that each control
+  passes its change on. Up and Down are compared with cutting and pasting lines of shuffled sheets.
+- That the browser keeps the sheet and the page then shows it, and what Undo, Redo and Start over
+  do. Long mixed sessions are compared with a plain list of sheets.
+- The replay, the wording, and all that's drawn. The page tests read back the outline, the stamps,
+  the stacks and the figures, on shuffled sheets too, and the drawn walk.
+
+Most claims are about calls that return. Restoring a sheet, applying a change, and working out the
+totals or a suggestion are also proved never to panic. The claims in planner.stet, about making a
+change and offering one, rest on Stet's experimental model of a page, and assume that reading the
+current sheet and applying the change return.
 
 ## Where the brief was silent
 
@@ -71,6 +89,7 @@ It's all in site/src.
 | The warehouse | floor, goods |
 | The rules | sheet, walk, picking, advice |
 | From controls to moves, and their words | branches, changes |
+| Lemmas, and where a drop lands | proofs/sheet, proofs/changes |
 | The state | planner, replay |
 | The views | app, outline, outline_rows, move_bar, commands, orders, tote_art, goods_art, floor_plan |
 
