@@ -48,7 +48,7 @@ These are proved, for every sheet that any changes can lead to:
 - **Totals** add up the four totes' figures, and the total crushed is 0 just when nothing is.
 - **Suggestions.** The change that's offered leads to the sheet that it promises. That has a lower
   total crushed, or the same total and a shorter walk, and no single move or reversal does better.
-  Nothing is offered only if none would help.
+  If any of them would help, one is offered.
 
 The proofs stop at the browser and at the facts of the warehouse. These are only tested:
 

@@ -46,7 +46,7 @@ pub fn parent_of(sheet: Sheet, branch: Branch) -> Branch? {
 
 // With no parent, these are the branches at the top level.
 pub fn children_of(sheet: Sheet, parent: Branch?) -> List<Branch> {
-  // The claims about drops and advice rest on this. `number_of`'s claim settles the order.
+  // The claims about drops and advice rest on this. `position_of`'s claim settles the order.
   claim every branch: Branch { result.has(branch) == (parent_of(sheet, branch) == parent) }
 
   match parent {
@@ -64,6 +64,12 @@ pub fn bays_under(sheet: Sheet, branch: Branch) -> List<Bay> {
 
 // How many of its siblings come before the branch.
 pub fn position_of(sheet: Sheet, branch: Branch) -> Size {
+  claim result + 1 == match branch {
+    :zone(zone) => sheet.zone_number(zone)
+    :aisle(aisle) => sheet.aisle_number(aisle)
+    :bay(bay) => sheet.bay_number(bay)
+  }
+
   children_of(sheet, parent_of(sheet, branch)).find(branch) else panic("every branch is listed")
 }
 

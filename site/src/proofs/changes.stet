@@ -78,10 +78,7 @@ proof fn bays_agree_with_lines(
   children = children_of(sheet, into)
   passed = children.find_where(child => before == child) else children.size
   prove put(sheet, branch, into, before).at == passed
-  if into is :aisle(aisle) {
-    prove position_of(sheet, into) == sheet.aisle_number(aisle) - 1
-    aisle_has_no_extra_bays(sheet, aisle)
-  }
+  if into is :aisle(aisle) { aisle_has_no_extra_bays(sheet, aisle) }
 }
 
 proof fn aisle_has_no_extra_bays(sheet: Sheet, aisle: Aisle) {
