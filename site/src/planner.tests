@@ -3,7 +3,9 @@ import random
 import test_tabs { BrowserTab, css, wait }
 import ./branches
 import ./floor { Aisle, Bay }
-import ./helpers { aisle_order, first_bays, line, notice, open_page, reverse_aisle, totals }
+import ./helpers {
+  aisle_order, first_bays, line, notice, open_page, random_sheet, reverse_aisle, totals,
+}
 import ./sheet { Saved, Zone }
 
 with test_tabs
@@ -56,6 +58,20 @@ test "a change in another tab shows here, and can't be undone from here" {
   open_page().click("Down")
   wait(1s)
   expect aisle_order(tab) == swapped_order and tab.is_disabled("Undo")
+}
+
+// A tab that's frozen in the background doesn't hear what the others save.
+fn save_unheard(tab: BrowserTab, sheet: Sheet) {
+  tab.hide()
+  tab.store(:local, "sheet", json.encode(sheet.saved()), is_heard: false)
+  tab.show()
+}
+
+test "a tab that slept through another's work doesn't save over it" {
+  tab = open_page()
+  save_unheard(tab, random_sheet(1))
+  tab.click("Reverse")
+  expect stored_sheet(tab) == random_sheet(1)
 }
 
 test "a saved sheet that breaks a rule is passed over" {
