@@ -8,6 +8,9 @@ import ./planner
 // Nothing else can save a sheet, so the claims of `planner.make` cover what's saved too.
 claim never uses Storage.set except [planner.switch_to]
 
+// No control saves over a sheet that this tab hasn't shown.
+claim before planner.switch_to(_, _) { planner.was_up_to_date returned true }
+
 view Page() {
   <main class="light" on.keydown={commands.press(event)}>
     <header class="masthead">

@@ -123,6 +123,16 @@ fn switch_to(after: Sheet, headline: Str) {
   @notice = Notice { headline: "{headline}.", detail }
 }
 
+// A tab that was frozen hasn't heard what the others saved meanwhile. If so, this takes that in,
+// and the press is dropped, since it was meant for the old sheet.
+fn was_up_to_date() -> Bool {
+  claim result == (@current == old @current)
+
+  shown = copy @current
+  @saved.read_again()
+  @current == shown
+}
+
 // Otherwise Undo would wipe out what was done in the other tab.
 fn forget_history() {
   @history.clear()

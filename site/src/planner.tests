@@ -74,6 +74,24 @@ test "a tab that slept through another's work doesn't save over it" {
   expect stored_sheet(tab) == random_sheet(1)
 }
 
+test "whichever control is used in a tab that's behind, it catches up and changes nothing" {
+  set_time_limit(120s)
+  control = each("Down", "Reverse", "Do it", "Undo", "Redo", "Start over")
+  theirs = random_sheet(2)
+  tab = open_page()
+  for button in ["Down", "Down", "Undo", "Suggest"] { tab.click(button) }
+  save_unheard(tab, theirs)
+  tab.click(control)
+  expect stored_sheet(tab) == theirs
+  expect tab.texts(css(".line .bay-code")) == theirs.route().map(bay => bay.code())
+  expect notice(tab) == "The sheet was changed in another tab."
+  expect tab.is_disabled("Undo") and tab.is_disabled("Redo")
+
+  // The next change builds on the other tab's work.
+  tab.click("Reverse")
+  expect stored_sheet(tab) == changes.applied(theirs, :reverse(:a))
+}
+
 test "a saved sheet that breaks a rule is passed over" {
   set_time_limit(120s)
   (good, bad) = each((`"a1"`, `"b1"`), (`"a1"`, `"a2"`), (`"c",`, ""), (`"green"`, `"blue"`))
