@@ -5,7 +5,7 @@ import ./orders { Orders, Totals }
 import ./outline { Outline }
 import ./planner
 
-// Nothing else can save a sheet, so the claims of `planner.make` cover what's saved too.
+// Nothing else can save a sheet, so the claims about `switch_to` cover every save.
 claim never uses Storage.set except [planner.switch_to]
 
 // No control saves over a sheet that this tab hasn't shown.

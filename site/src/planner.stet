@@ -37,6 +37,11 @@ pub fn select(branch: Branch) { @selected = branch }
 pub fn show_order(order: Order) { @shown_order = order }
 
 pub fn make(change: Change) {
+  if was_up_to_date() { carry_out(change) }
+}
+
+// This is apart from `make` because claims about calls can't span a look at the storage.
+fn carry_out(change: Change) {
   spec was = old @current
   spec has_effect = changes.is_allowed(change) and changes.applied(was, change) != was
 
@@ -98,17 +103,19 @@ pub fn suggest() {
 }
 
 pub fn start_over() {
-  if @current == Sheet.original() { return }
+  if not was_up_to_date() or @current == Sheet.original() { return }
   @history.record(@current)
   switch_to(Sheet.original(), "Back to the original sheet")
 }
 
 pub fn undo() {
+  if not was_up_to_date() { return }
   var earlier = copy @current
   if @history.undo(edit earlier) { switch_to(earlier, "Undone") }
 }
 
 pub fn redo() {
+  if not was_up_to_date() { return }
   var later = copy @current
   if @history.redo(edit later) { switch_to(later, "Redone") }
 }
