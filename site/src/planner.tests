@@ -103,6 +103,15 @@ test "a saved sheet that breaks a rule is passed over" {
   expect aisle_order(tab) == original_order and first_bays(tab) == "A1 A2 A3 A4"
 }
 
+test "a saved sheet that lacks a bay isn't wiped out by the next change" {
+  text = json.encode(random_sheet(1).saved()).replace(`"a1",`, "")
+  tab = open_page()
+  tab.store(:local, "sheet", text)
+  tab.reload()
+  tab.click("Reverse")
+  expect tab.stored(:local, "sheet.unread") == text
+}
+
 test "editing goes on when nothing can be saved" {
   tab = open_page()
   tab.set_storage_full(true)
