@@ -5,7 +5,7 @@ import ./advice
 import ./changes { Change }
 import ./goods { Order }
 import ./picking
-import ./sheet { Branch, Sheet }
+import ./sheet { Branch, Sheet, read_saved }
 
 // What came of the last thing that was tried. Every change replaces it, so an `offer` can't go
 // stale.
@@ -18,7 +18,13 @@ pub data Notice {
 
 pub const original_score = picking.score(Sheet.original())
 
-live saved = storage.slot("sheet", Sheet.original().saved(), on.outside_change: forget_history())
+live saved = storage.slot(
+  "sheet",
+  Sheet.original().saved(),
+  from_text: read_saved,
+  on.outside_change: forget_history(),
+)
+
 var history = History<Sheet>.new()
 
 pub var selected = Branch.aisle(:a)

@@ -92,15 +92,27 @@ test "whichever control is used in a tab that's behind, it catches up and change
   expect stored_sheet(tab) == changes.applied(theirs, :reverse(:a))
 }
 
-test "a saved sheet that breaks a rule is passed over" {
+test "a saved sheet that can't be used is set aside, and the page says so" {
   set_time_limit(120s)
-  (good, bad) = each((`"a1"`, `"b1"`), (`"a1"`, `"a2"`), (`"c",`, ""), (`"green"`, `"blue"`))
+  (good, bad) = each(
+    (`"a1"`, `"b1"`),
+    (`"a1"`, `"a2"`),
+    (`"c",`, ""),
+    (`"green"`, `"blue"`),
+    (`"a1"`, `"a9"`),
+    (`}`, ""),
+  )
   tab = open_page()
   tab.click("Reverse")
   text = tab.stored(:local, "sheet") else panic("nothing was saved")
   tab.store(:local, "sheet", text.replace(good, bad))
   tab.reload()
   expect aisle_order(tab) == original_order and first_bays(tab) == "A1 A2 A3 A4"
+  expect notice(tab) == "The saved sheet couldn’t be read."
+  tab.click("Down")
+  expect tab.stored(:local, "sheet.unread") == text.replace(good, bad)
+  tab.reload()
+  expect aisle_order(tab) == swapped_order and notice(tab).starts_with("Drag a zone")
 }
 
 test "a saved sheet that lacks a bay isn't wiped out by the next change" {

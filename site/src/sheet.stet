@@ -65,6 +65,18 @@ pub fn Sheet.restore(saved: Saved) -> Sheet? {
   Sheet { zones, zone_aisles, aisle_bays }
 }
 
+pub fn read_saved(text: Str) -> Saved? {
+  // What storage is told it has read can be shown, so it sets aside all that can't.
+  claim if result is some(saved) { Sheet.restore(saved) is not none }
+
+  // No good sheet is turned away.
+  claim if json.try_decode<Saved>(text) is some(saved) and Sheet.restore(saved) is not none {
+    result == saved
+  }
+
+  json.try_decode<Saved>(text)
+}
+
 fn has_own_bays(aisle: Aisle, bays: [Bay]) -> Bool {
   claim result == every bay: Bay { bays.count_of(bay) == once_if(bay.aisle == aisle) }
 
