@@ -78,7 +78,8 @@ current sheet and applying the change return.
   That goes by the lines of the unfolded sheet, and a tie goes before. A drop on the middle of a
   heading counts as one at the end of its branch.
 - A folded branch shows how many stamps it hides, and is printed folded.
-- A saved sheet that breaks a rule gives way to the original.
+- A saved sheet that breaks a rule gives way to the original, and the page says so. The next change
+  sets its text aside, under the storage key `sheet.unread`.
 - A change in another tab clears Undo. If a tab slept through it, the next change that's tried there
   only brings it up to date.
 

@@ -73,6 +73,8 @@ view NoticeLine() {
       if notice.is_refusal { <span class="stamp">"Refused"</span> " " }
       <b>"{notice.headline} "</b>
       <span class="detail">{notice.detail}</span>
+    } else if planner.is_saved_unreadable {
+      <b>"The saved sheet couldn’t be read."</b>
     } else {
       "Drag a zone, an aisle or a bay, or select it and use the buttons."
     }

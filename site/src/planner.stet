@@ -31,7 +31,8 @@ pub var selected = Branch.aisle(:a)
 pub var shown_order = Order.shop
 pub var notice: Notice? = none
 
-pub live current = Sheet.restore(@saved.value) else Sheet.original()
+pub live current = Sheet.restore(@saved.value) else panic("only a good sheet is read or saved")
+pub live is_saved_unreadable = @saved.is_unreadable
 pub live can_undo = @history.can_undo()
 pub live can_redo = @history.can_redo()
 pub live totes = picking.pick_all(@current)

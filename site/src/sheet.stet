@@ -74,7 +74,8 @@ pub fn read_saved(text: Str) -> Saved? {
     result == saved
   }
 
-  json.try_decode<Saved>(text)
+  saved = try json.try_decode<Saved>(text)
+  if Sheet.restore(saved) is none { none } else { saved }
 }
 
 fn has_own_bays(aisle: Aisle, bays: [Bay]) -> Bool {
