@@ -25,6 +25,13 @@ test "a printout has the whole sheet and no controls, however small the window" 
   expect not tab.is_visible("Reverse") and not tab.is_visible("Undo")
 }
 
+test "a printout has the bays that are folded away on the screen" {
+  tab = open_page()
+  tab.click("Fold the bays away")
+  tab.set_printing(true)
+  expect tab.texts(css(".line .bay-code")) == Bay.all.map(bay => bay.code())
+}
+
 test "random use never loses or repeats a bay" {
   set_time_limit(120s)
   tab = open_page()
