@@ -2,7 +2,7 @@ import json
 import test_tabs { css }
 import ./floor { Bay }
 import ./goods { Order, good_in }
-import ./helpers { open_page, random_sheet, stack }
+import ./helpers { fold_at_random, open_page, random_sheet, stack }
 import ./picking
 
 with test_tabs
@@ -30,6 +30,22 @@ test "a printout has the bays that are folded away on the screen" {
   tab.click("Fold the bays away")
   tab.set_printing(true)
   expect tab.texts(css(".line .bay-code")) == Bay.all.map(bay => bay.code())
+}
+
+test "however a sheet is folded, it's printed line for line as it reads unfolded" {
+  set_time_limit(120s)
+  seed: u64 = each(1, 2, 3)
+  tab = open_page()
+  tab.store(:local, "sheet", json.encode(random_sheet(seed).saved()))
+  tab.reload()
+  unfolded = tab.texts(css(".line"))
+  fold_at_random(tab, seed)
+  folded = tab.texts(css(".line"))
+  expect folded.size < unfolded.size
+  tab.set_printing(true)
+  expect tab.texts(css(".line")) == unfolded
+  tab.set_printing(false)
+  expect tab.texts(css(".line")) == folded
 }
 
 test "random use never loses or repeats a bay" {

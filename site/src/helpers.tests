@@ -47,6 +47,18 @@ pub fn reverse_aisle(tab: BrowserTab, id: Str) {
   tab.click("Reverse")
 }
 
+// Folds about half of the aisles, and then about half of the zones.
+pub fn fold_at_random(tab: BrowserTab, seed: u64) {
+  var dice = random.new(seed)
+  for id in Aisle.all.map(aisle => aisle.name) + Zone.all.map(zone => zone.name) {
+    if dice.below(2) == 0 { fold(tab, id) }
+  }
+}
+
+pub fn fold(tab: BrowserTab, id: Str) {
+  tab.click(css("[role=treeitem]:has([data-branch={id}]) .tree-arrow"))
+}
+
 pub fn totals(tab: BrowserTab) -> List<Text> { tab.texts(css(".totals dd")) }
 
 // The bays in a tote from the bottom up, going by where their cases are really drawn.

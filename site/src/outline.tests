@@ -1,5 +1,5 @@
 import test_tabs { BrowserTab, css, open_blank_tab, wait }
-import ./helpers { aisle_order, first_bays, line, line_text, notice, open_page }
+import ./helpers { aisle_order, first_bays, fold, line, line_text, notice, open_page }
 
 with test_tabs
 
@@ -154,7 +154,7 @@ test "the keys move a bay within its aisle, but not out of it" {
 
 test "a folded branch counts the stamps that it hides" {
   tab = open_page()
-  tab.click(css("[role=treeitem]:has([data-branch=blue]) .tree-arrow"))
+  fold(tab, "blue")
   expect line_text(tab, "blue") == "1 Blue zone 5 stamps"
 }
 
