@@ -77,7 +77,7 @@ current sheet and applying the change return.
 - An aisle or a zone that's dropped inside another goes just before or after it, whichever is nearer.
   That goes by the lines of the unfolded sheet, and a tie goes before. A drop on the middle of a
   heading counts as one at the end of its branch.
-- A folded branch shows how many stamps it hides, and is printed folded.
+- A folded branch shows how many stamps it hides. A printout has every line, whatever is folded.
 - A saved sheet that breaks a rule gives way to the original, and the page says so. The next change
   sets its text aside, under the storage key `sheet.unread`.
 - A change in another tab clears Undo. If a tab slept through it, the next change that's tried there
@@ -94,7 +94,7 @@ It's all in site/src.
 | From controls to moves, and their words | branches, changes |
 | Lemmas, and where a drop lands | proofs/sheet, proofs/changes |
 | The state | planner, replay |
-| The views | app, outline, outline_rows, move_bar, commands, orders, tote_art, goods_art, floor_plan |
+| The views | app, outline, outline_rows, printout, move_bar, commands, orders, tote_art, goods_art, floor_plan |
 
 It uses Stet's look, tree_view with its movable, undo, menus, tooltips, shortcuts and icons. It
 leaves out sortable, which is for flat lists, and toasts, since the last change's effect should stay

@@ -21,7 +21,7 @@ test "a printout has the whole sheet and no controls, however small the window" 
   tab = open_page()
   tab.resize(1280, 500)
   tab.set_printing(true)
-  expect tab.count(css(".line .bay-code")) == 24
+  expect tab.texts(css(".line .bay-code")).size == 24
   expect not tab.is_visible("Reverse") and not tab.is_visible("Undo")
 }
 

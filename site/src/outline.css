@@ -68,9 +68,6 @@ footer {
 @media print {
   .route-sheet { border: 0; box-shadow: none; print-color-adjust: exact }
 
-  .route-sheet::before, .route-sheet :global(.move-bar), header :global(button), footer {
-    display: none;
-  }
-
-  .route-sheet :global(.tree-row[aria-selected=true]) { background: none }
+  .route-sheet::before, header :global(button), footer { display: none }
+  .route-sheet :global(.move-bar), .route-sheet :global(.tree) { display: none }
 }

@@ -10,6 +10,7 @@ import ./floor { Aisle }
 import ./move_bar { MoveBar }
 import ./outline_rows { BranchText }
 import ./planner
+import ./printout { Printout }
 import ./sheet { Branch, Sheet, Zone }
 
 fn items_under(sheet: Sheet, parent: Branch?) -> List<trees.Item> {
@@ -63,6 +64,7 @@ pub view Outline() {
         <BranchText branch={branch_at(row.id)} is_folded={row.is_open == false}/>
       }
     </movable.Movable>
+    <Printout/>
     <footer><NoticeLine/><AdviceButton/></footer>
   </section>
 }

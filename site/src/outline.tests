@@ -39,7 +39,7 @@ test "the sheet opens numbered, with a stamp beside both bays of each crush" {
     "1.2.4 B4 Soup tins heavy Lands on A1",
   ]
   expect line_text(tab, "f4") == "3.2.4 F4 Lemonade heavy Lands on C2 D1 D2"
-  expect tab.count(css(".line")) == 3 + 6 + 24
+  expect tab.texts(css(".line")).size == 3 + 6 + 24
 }
 
 test "branches are dragged up, down and into other zones" {
@@ -162,11 +162,11 @@ test "with the bays folded away, aisles are dragged and stay folded" {
   tab = open_page()
   tab.click(line("c2"))
   tab.click("Fold the bays away")
-  expect tab.count(css(".line")) == 3 + 6
+  expect tab.texts(css(".line")).size == 3 + 6
   drag(tab, "a", below, "f")
-  expect aisle_order(tab) == "Blue B Green CD Amber EFA" and tab.count(css(".line")) == 3 + 6
+  expect aisle_order(tab) == "Blue B Green CD Amber EFA" and tab.texts(css(".line")).size == 3 + 6
   tab.click("Show all the bays")
-  expect tab.count(css(".line")) == 3 + 6 + 24
+  expect tab.texts(css(".line")).size == 3 + 6 + 24
 }
 
 test "a finger rests on an aisle to drag it, and an interrupted touch moves nothing" {
