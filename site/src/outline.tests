@@ -71,6 +71,17 @@ test "a zone that's let go in the upper half of another goes before it, and othe
   expect aisle_order(tab) == "Amber EF Green CD Blue AB"
 }
 
+test "a branch that's dragged up to the middle of a heading goes that far up" {
+  tab = open_page()
+  drag(tab, "a2", inside, "a")
+  expect first_bays(tab) == "A2 A1 A3 A4"
+  if each(false, true) { tab.click("Fold the bays away") }
+  drag(tab, "b", inside, "a")
+  expect aisle_order(tab) == "Blue BA Green CD Amber EF"
+  drag(tab, "amber", inside, "blue")
+  expect aisle_order(tab) == "Amber EF Blue BA Green CD"
+}
+
 test "a bay takes nothing into itself, so a drop on the middle of one isn't refused" {
   tab = open_page()
   drag(tab, "a", inside, "b4")
