@@ -113,6 +113,11 @@ pub fn dropped(sheet: Sheet, branch: Branch, into: Branch?, before: Branch?) -> 
   lifted(sheet, put(sheet, branch, into, before))
 }
 
+// The move for a branch that's let go on the middle of a heading.
+pub fn dropped_on(sheet: Sheet, branch: Branch, heading: Branch) -> Move {
+  dropped(sheet, branch, heading, none)
+}
+
 // Says what a change did, given the sheet that it left.
 pub fn describe(change: Change, after: Sheet) -> Text {
   match change {

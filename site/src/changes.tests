@@ -107,6 +107,27 @@ test "every branch, let go at every place, lands as it does on paper" (seed: u64
   }
 }
 
+test "every branch, let go on every heading, goes the way that it was dragged" (seed: u64) {
+  sheet = random_sheet(seed)
+  lines = lines_of(sheet)
+  for to, heading in lines {
+    if heading is :bay(_) { continue }
+    for from, branch in lines {
+      change = Change.move(dropped_on(sheet, branch, heading))
+      reach = if to < from { to + 1 } else { extent(lines, heading).1 }
+      gap = landing(lines, branch, Place { into: heading, before: none, gap: reach }) else {
+        expect applied(sheet, change) fails
+        continue
+      }
+
+      after = lines_of(applied(sheet, change))
+      landed = extent(after, branch).0
+      expect if to < from { landed <= from } else { landed >= from }
+      expect (branch, heading, after) == (branch, heading, pasted(lines, branch, gap))
+    }
+  }
+}
+
 test "Down takes a branch past its next sibling, or an aisle past the next zone's heading" (
   seed: u64,
 ) {

@@ -1,5 +1,6 @@
 // The route sheet, drawn as a numbered outline.
 import icons { Icon }
+import page
 import extra/tree_view
 import extra/tree_view/movable
 import extra/viewers/trees
@@ -26,9 +27,20 @@ fn branch_at(id: Str) -> Branch { branches.from_id(id) else panic("every row is 
 
 // The tree offers any place at all, and it's the sheet that refuses those which break its rules.
 fn drop(move: movable.Move) {
+  branch = branch_at(move.id)
   into = move.parent.map(id => branch_at(id))
   before = move.before.map(id => branch_at(id))
-  planner.make(:move(changes.dropped(planner.current, branch_at(move.id), into, before)))
+  if into is some(heading) and is_drop_target(heading) {
+    planner.make(:move(changes.dropped_on(planner.current, branch, heading)))
+  } else {
+    planner.make(:move(changes.dropped(planner.current, branch, into, before)))
+  }
+}
+
+// The tree reports a drop on a heading just as it does one after that branch's last line. Only the
+// frame that it draws round the heading tells them apart.
+fn is_drop_target(heading: Branch) -> Bool {
+  page.exists(".drop-inside [data-branch={branches.id_of(heading)}]")
 }
 
 const zone_ids = Zone.all.map(zone => branches.id_of(:zone(zone)))
