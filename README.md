@@ -75,8 +75,9 @@ current sheet and applying the change return.
 - "Before" is always the original sheet. The line under the sheet gives the last change's own effect.
 - A zone is only a heading, and may be left empty.
 - An aisle or a zone that's dropped inside another goes just before or after it, whichever is nearer.
-  That goes by the lines of the unfolded sheet, and a tie goes before. A drop on the middle of a
-  heading counts as one at the end of its branch.
+  That goes by the lines of the unfolded sheet, and a tie goes before.
+- A drop on the middle of a heading counts as one at the top of its branch after a drag up, and at
+  the end after a drag down.
 - A folded branch shows how many stamps it hides. A printout has every line, whatever is folded.
 - A saved sheet that breaks a rule gives way to the original, and the page says so. The next change
   sets its text aside, under the storage key `sheet.unread`.

@@ -73,6 +73,13 @@ pub fn position_of(sheet: Sheet, branch: Branch) -> Size {
   children_of(sheet, parent_of(sheet, branch)).find(branch) else panic("every branch is listed")
 }
 
+// The positions that lead from the top level to the branch. These sort as the sheet's lines do.
+pub fn path_to(sheet: Sheet, branch: Branch) -> List<Size> {
+  position = position_of(sheet, branch)
+  parent = parent_of(sheet, branch) else return [position]
+  path_to(sheet, parent) + [position]
+}
+
 // The branch's number on the sheet, such as "2.1.3".
 pub fn number_of(sheet: Sheet, branch: Branch) -> Text {
   // These are the numbers that the route is proved to follow.

@@ -113,9 +113,15 @@ pub fn dropped(sheet: Sheet, branch: Branch, into: Branch?, before: Branch?) -> 
   lifted(sheet, put(sheet, branch, into, before))
 }
 
-// The move for a branch that's let go on the middle of a heading.
+// The move for a branch that's let go on the middle of a heading. That counts as the top of the
+// heading's branch for one that was dragged up, and as its end for one that was dragged down.
 pub fn dropped_on(sheet: Sheet, branch: Branch, heading: Branch) -> Move {
-  dropped(sheet, branch, heading, none)
+  claim result.branch == branch
+  claim keeps_outline(result) == keeps_outline(dropped(sheet, branch, heading, none))
+
+  is_dragged_up = branches.path_to(sheet, heading) < branches.path_to(sheet, branch)
+  children = children_of(sheet, heading)
+  dropped(sheet, branch, heading, if is_dragged_up { children.first() } else { none })
 }
 
 // Says what a change did, given the sheet that it left.

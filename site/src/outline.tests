@@ -187,7 +187,7 @@ test "a finger rests on an aisle to drag it, and an interrupted touch moves noth
   tab.visit("/")
   tab.finger_down(row("b"), 150.0, 10.0)
   wait(1s)
-  tab.finger_move(row("a"), 150.0, 2.0)
+  tab.finger_move(row("a"), 150.0, each(2.0, tab.bounding_box(row("a")).height * inside))
   wait(50ms)
   if each(true, false) {
     tab.finger_up()
