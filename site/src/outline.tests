@@ -169,6 +169,12 @@ test "a folded branch counts the stamps that it hides" {
   expect line_text(tab, "blue") == "1 Blue zone 5 stamps"
 }
 
+test "with every zone folded, the button offers to show the bays" {
+  tab = open_page()
+  for id in zone_ids { fold(tab, id) }
+  expect tab.is_visible("Show all the bays")
+}
+
 test "with the bays folded away, aisles are dragged and stay folded" {
   tab = open_page()
   tab.click(line("c2"))
