@@ -1,5 +1,7 @@
 import test_tabs { BrowserTab, css, open_blank_tab, wait }
-import ./helpers { aisle_order, first_bays, fold, line, line_text, notice, open_page }
+import ./helpers {
+  aisle_order, first_bays, fold, fold_at_random, line, line_text, notice, open_page,
+}
 
 with test_tabs
 
@@ -173,6 +175,22 @@ test "with every zone folded, the button offers to show the bays" {
   tab = open_page()
   for id in zone_ids { fold(tab, id) }
   expect tab.is_visible("Show all the bays")
+}
+
+test "however the sheet is folded, the button does what it says" {
+  set_time_limit(120s)
+  tab = open_page()
+  for seed in 0..12 {
+    fold_at_random(tab, u64(seed))
+    if tab.is_visible(css(".line .bay-code")) {
+      shown = tab.texts(css(".line-number"))
+      tab.click("Fold the bays away")
+      expect tab.texts(css(".line-number")) == shown.filter(number => number.size < "1.1.1".size)
+    }
+
+    tab.click("Show all the bays")
+    expect tab.texts(css(".line")).size == 3 + 6 + 24
+  }
 }
 
 test "with the bays folded away, aisles are dragged and stay folded" {
