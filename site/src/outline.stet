@@ -48,7 +48,11 @@ const aisle_ids = Aisle.all.map(aisle => branches.id_of(:aisle(aisle)))
 
 pub view Outline() {
   var open_ids = zone_ids + aisle_ids
-  live shows_bays = aisle_ids.any(id => @open_ids.has(id))
+  live shows_bays = Aisle.all.any(aisle => {
+    zone = planner.current.zone_of(aisle)
+    @open_ids.has(branches.id_of(:aisle(aisle))) and @open_ids.has(branches.id_of(:zone(zone)))
+  })
+
   live content = trees.from_items(items_under(planner.current, none))
   live tree = tree_view.tree(
     @content,
@@ -59,12 +63,20 @@ pub view Outline() {
     on.select: planner.select(branch_at(value)),
   )
 
+  fn toggle_bays() {
+    if @shows_bays {
+      @open_ids.retain(id => zone_ids.has(id))
+    } else {
+      @open_ids = zone_ids + aisle_ids
+    }
+  }
+
   <section class="route-sheet" aria-labelledby="sheet-title">
     <header>
       <h2 id="sheet-title">"Route sheet"</h2>
       <IconButton
         label={if @shows_bays { "Fold the bays away" } else { "Show all the bays" }}
-        on.click={@open_ids = if @shows_bays { zone_ids } else { zone_ids + aisle_ids }}
+        on.click={toggle_bays()}
       >
         <Icon name={if @shows_bays { icons.fold_vertical } else { icons.unfold_vertical }}/>
       </IconButton>
