@@ -124,6 +124,17 @@ test "a saved sheet that lacks a bay isn't wiped out by the next change" {
   expect tab.stored(:local, "sheet.unread") == text
 }
 
+test "an open tab keeps its sheet and its Undo when what's saved is damaged" {
+  tab = open_page()
+  tab.click("Down")
+  tab.click("Down")
+  text = json.encode(random_sheet(1).saved()).replace(`"a1"`, `"a2"`)
+  tab.store(:local, "sheet", text, is_heard: each(true, false))
+  wait(1s)
+  tab.click("Undo")
+  expect aisle_order(tab) == swapped_order and tab.stored(:local, "sheet.unread") == text
+}
+
 test "editing goes on when nothing can be saved" {
   tab = open_page()
   tab.set_storage_full(true)
