@@ -93,6 +93,13 @@ pub fn suggest() {
   claim any advice.best_change returned found { @notice?.offer == found?.change }
   claim switch_to never called and identical(@history, old @history)
 
+  // The effect that's promised compares this sheet with the one on offer.
+  claim before changes.describe_effect(from, to) {
+    from == picking.score(old @current) and any advice.best_change returned found {
+      found is some(best) and to == picking.score(best.after)
+    }
+  }
+
   best = advice.best_change(@current) else {
     @notice = Notice {
       headline: "No single move improves this sheet.",
@@ -149,6 +156,8 @@ fn was_up_to_date() -> Bool {
 
 // Otherwise Undo would wipe out what was done in the other tab.
 fn forget_history() {
+  claim not @history.can_undo() and not @history.can_redo() and @notice?.offer is none
+
   @history.clear()
   @notice = Notice { headline: "The sheet was changed in another tab." }
 }
