@@ -13,6 +13,20 @@ server, and keeps the sheet in the browser's storage.
     stet test           # the page tests need Chromium
     stet prove
 
+## Questions for the owner
+
+1. **Should stamps cover the whole route?** They come from the four sample orders, so two bays that
+   share no tote don't stamp each other. The sheet that Suggest leads to says "Nothing crushed", yet
+   has potatoes after light bulbs, and flour after bread. If every such pair were stamped, no sheet
+   could be clean, since aisles C, D and E each hold both kinds.
+2. **Must a reversed aisle be entered from its far end?** Its bays are picked far end first, but the
+   picker takes the shortest way to each. With aisle A reversed, that's 17 m from the dock to A4, up
+   from the front. Going round by the far end would be 33 m.
+3. **Should Start over ask first?** Undo brings the sheet back, but not after a reload or a change
+   in another tab.
+4. **Does the sheet have to outlast a crash?** It's in the browser's ordinary storage, which can lose
+   the last minute if the browser is killed, or one of two saves that tabs make at the same instant.
+
 ## Using it
 
 - **Drag** a zone, an aisle or a bay, or select it and press **Up** or **Down**. Alt, Shift and an
@@ -34,17 +48,21 @@ These are proved, for every sheet that any changes can lead to:
   leaves the rest in order.
 - **Drops.** A bay that's let go outside its aisle is refused, and so is an aisle outside every zone.
   An aisle or a zone that's let go inside another of its kind lands at that one's nearer end. A
-  branch that's let go at its own level, ahead of another or last, lands right there.
+  branch that's let go at its own level, ahead of another or last, lands right there. Which end a
+  drop on the middle of a heading counts as is only tested.
 - **Reversing** an aisle reverses its bays and nothing else, and doing it twice restores the sheet
   exactly.
-- **Making a change.** One that's refused, or that moves nothing, saves nothing and leaves Undo and
-  Redo as they were. Any other passes the changed sheet on to be saved, and the old one to Undo.
+- **Making a change.** In a tab that's up to date, one that's refused, or that moves nothing, saves
+  nothing and leaves Undo and Redo as they were. Any other passes the changed sheet on to be saved,
+  and the old one to Undo.
+- **Saving.** No control saves without first passing the check for another tab's changes, and then
+  adding, undoing or redoing a step of the history.
 - **Totes.** A tote holds each of its order's goods once, in the route's order, and nothing else.
 - **Distances.** A walk goes from the dock to each bay's fixed place and back, by aisles and cross
   lanes. No way between two stops that keeps to those is shorter, and a tote's metres are the sum of
   those ways.
 - **Crushing.** Stamps are worked out for both bays wherever a heavy good is above a fragile one in a
-  tote, and for no others. A tote's crushed figure counts each of those fragile goods once.
+  sample tote, and for no others. A tote's crushed figure counts each of those fragile goods once.
 - **Totals** add up the four totes' figures, and the total crushed is 0 just when nothing is.
 - **Suggestions.** The change that's offered leads to the sheet that it promises. That has a lower
   total crushed, or the same total and a shorter walk, and no single move or reversal does better.
@@ -55,23 +73,22 @@ The proofs stop at the browser and at the facts of the warehouse. These are only
 - Where the racks stand, what they hold and what's ordered.
 - Which place the pointer is over, which move a button or a key asks for, and that each control
   passes its change on. Up and Down are compared with cutting and pasting lines of shuffled sheets.
-- That the browser keeps the sheet and the page then shows it, and what Undo, Redo and Start over
-  do. Long mixed sessions are compared with a plain list of sheets.
+- That the right sheet is written, that the page then shows it, that another tab's changes are
+  noticed, and which sheet Undo, Redo and Start over lead to. Long mixed sessions are compared with a
+  plain list of sheets.
 - The replay, the wording, and all that's drawn. The page tests read back the outline, the stamps,
-  the stacks and the figures, on shuffled sheets too, and the drawn walk.
+  the stacks, the figures and the printout, on shuffled sheets too, and the drawn walk.
 
 Most claims are about calls that return. Restoring a sheet, applying a change, and working out the
-totals or a suggestion are also proved never to panic. The claims in planner.stet, about making a
-change and offering one, rest on Stet's experimental model of a page, and assume that reading the
-current sheet and applying the change return.
+totals or a suggestion are also proved never to panic. The claims in planner.stet and app.stet, about
+making, saving and offering a change, rest on Stet's experimental model of a page, and assume that
+reading the current sheet, scoring it and applying the change return.
 
 ## Where the brief was silent
 
 - Weight bears down through the stack, so a heavy good crushes every fragile one below it. A good
   counts as crushed once, however much lands on it.
-- Stamps come from the sample orders. Two bays that never share a tote don't stamp each other.
-- The picker stops only at an order's bays, and takes the shortest way to the next. So a reversed
-  aisle is picked far end first, but is entered from whichever end is nearer.
+- The picker stops only at an order's bays.
 - "Before" is always the original sheet. The line under the sheet gives the last change's own effect.
 - A zone is only a heading, and may be left empty.
 - An aisle or a zone that's dropped inside another goes just before or after it, whichever is nearer.
