@@ -1,5 +1,5 @@
-import widgets/tooltips { Tooltips }
 import extra/undo { History }
+import widgets/tooltips { Tooltips }
 import ./commands
 import ./floor_plan { FloorPlan }
 import ./orders { Orders, Totals }
@@ -13,7 +13,9 @@ claim never uses Storage.set except [planner.switch_to]
 claim before planner.switch_to(_, _) { planner.was_up_to_date returned true }
 
 // Nor does any replace the sheet without going through Undo's history.
-claim before planner.switch_to(_, _) { History.record called or History.undo returned true or History.redo returned true }
+claim before planner.switch_to(_, _) {
+  History.record called or History.undo returned true or History.redo returned true
+}
 
 view Page() {
   <main class="light" on.keydown={commands.press(event)}>
