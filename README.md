@@ -13,20 +13,6 @@ server, and keeps the sheet in the browser's storage.
     stet test           # the page tests need Chromium
     stet prove
 
-## Questions for the owner
-
-1. **Should stamps cover the whole route?** They come from the four sample orders, so two bays that
-   share no tote don't stamp each other. The sheet that Suggest leads to says "Nothing crushed", yet
-   has potatoes after light bulbs, and flour after bread. If every such pair were stamped, no sheet
-   could be clean, since aisles C, D and E each hold both kinds.
-2. **Must a reversed aisle be entered from its far end?** Its bays are picked far end first, but the
-   picker takes the shortest way to each. With aisle A reversed, that's 17 m from the dock to A4, up
-   from the front. Going round by the far end would be 33 m.
-3. **Should Start over ask first?** Undo brings the sheet back, but not after a reload or a change
-   in another tab.
-4. **Does the sheet have to outlast a crash?** It's in the browser's ordinary storage, which can lose
-   the last minute if the browser is killed, or one of two saves that tabs make at the same instant.
-
 ## Using it
 
 - **Drag** a zone, an aisle or a bay, or select it and press **Up** or **Down**. Alt, Shift and an
@@ -84,22 +70,48 @@ totals or a suggestion are also proved never to panic. The claims in planner.ste
 making, saving and offering a change, rest on Stet's experimental model of a page, and assume that
 reading the current sheet, scoring it and applying the change return.
 
+## What the owner has settled
+
+- **Orders** are entered one to a line, as in `Corner shop: A1 A4 B1x3`. Bays are separated by spaces
+  or commas, in capitals or not, and one that's named twice adds up. There are 1 to 200 orders, each
+  of 1 to 24 cases. Names are trimmed, have 1 to 30 characters, and can't repeat exactly. Anything
+  else is refused whole, at its first bad line, and her text stays.
+- **A tote holds six cases,** which go in by the route's order. An order's totes share one walk, with
+  one stop at each bay.
+- **Stamps go by shared totes.** Two bays that share no tote don't stamp each other.
+- **Figures** go by all the current orders. "Before" is the original sheet with those same orders.
+- **The picker takes the shortest way into a reversed aisle,** which needn't be by its far end.
+- **More than four orders** are listed, most crushed first, and ties as entered. An order stays chosen
+  while its name exists, and otherwise the first entered is.
+- **Applying different orders** is one step of Undo, and withdraws any suggestion. It never changes
+  the sheet, and rearranging the sheet never changes the orders.
+- **Start over doesn't ask,** and resets only the sheet.
+- **Ordinary browser storage will do.** It can lose the last minute if the browser is killed, or one
+  of two saves that tabs make at the same instant.
+- **With 200 full orders,** a move shows within a quarter of a second, and Suggest within two seconds.
+
 ## Where the brief was silent
 
 - Weight bears down through the stack, so a heavy good crushes every fragile one below it. A good
   counts as crushed once, however much lands on it.
 - The picker stops only at an order's bays.
-- "Before" is always the original sheet. The line under the sheet gives the last change's own effect.
+- The line under the sheet gives the last move's own effect. It doesn't compare different orders.
+- A name ends at its line's first colon, so two lines that ran together are refused. Its characters
+  are counted as a reader sees them. A tab counts as a space.
+- Orders are the same if they have the same names and cases, line for line, however they were spelled.
+  Edit orders writes each one's bays from A1 to F4, whatever the sheet.
+- An order that's chosen for being first stays chosen as any other does. A reload chooses the first.
 - A zone is only a heading, and may be left empty.
 - An aisle or a zone that's dropped inside another goes just before or after it, whichever is nearer.
   That goes by the lines of the unfolded sheet, and a tie goes before.
 - A drop on the middle of a heading counts as one at the top of its branch after a drag up, and at
   the end after a drag down.
 - A folded branch shows how many stamps it hides. A printout has every line, whatever is folded.
-- A saved sheet that breaks a rule gives way to the original, and the page says so. The next change
-  sets its text aside, under the storage key `sheet.unread`.
+- A saved sheet that breaks a rule gives way to the original, and damaged orders to the samples. The
+  page says so, and keeps whichever is good. The next change to the damaged one sets its text aside,
+  under the storage key `sheet.unread` or `orders.unread`.
 - A change in another tab clears Undo. If a tab slept through it, the next change that's tried there
-  only brings it up to date.
+  only brings it up to date. If Edit orders is open, it says so, and keeps her text.
 
 ## The code
 
