@@ -22,16 +22,18 @@ live saved = storage.slot(
   "sheet",
   Sheet.original().saved(),
   from_text: read_saved,
-  on.outside_change: forget_history(),
+  on.outside_change: catch_up(),
 )
 
+// The page works from this copy of what's saved, because a proof can't see into the storage.
+var held = @saved.value
 var history = History<Sheet>.new()
 
 pub var selected = Branch.aisle(:a)
 pub var shown_order = Order.shop
 pub var notice: Notice? = none
 
-pub live current = Sheet.restore(@saved.value) else panic("only a good sheet is read or saved")
+pub live current = Sheet.restore(@held) else panic("only a good sheet is read or saved")
 pub live is_saved_unreadable = @saved.is_unreadable
 pub live can_undo = @history.can_undo()
 pub live can_redo = @history.can_redo()
@@ -43,8 +45,19 @@ pub fn select(branch: Branch) { @selected = branch }
 
 pub fn show_order(order: Order) { @shown_order = order }
 
-pub fn make(change: Change) {
-  if was_up_to_date() { carry_out(change) }
+// Returns false if the press was dropped, to catch up with another tab.
+pub fn make(change: Change) -> ignorable Bool {
+  // The change that's asked for is the one that's carried out.
+  claim if result and changes.is_allowed(change) {
+    @held == changes.applied(old @current, change).saved()
+  }
+
+  claim if result and not changes.is_allowed(change) { @held == old @held }
+  claim result or @held != old @held
+
+  if not was_up_to_date() { return false }
+  carry_out(change)
+  true
 }
 
 // This is apart from `make` because claims about calls can't span a look at the storage.
@@ -135,29 +148,33 @@ pub fn redo() {
 }
 
 fn switch_to(after: Sheet, headline: Str) {
+  claim @held == after.saved()
+
   // An offer is for one sheet, and lapses with it.
   claim @notice?.offer is none
   claim @notice is some(shown) and not shown.is_refusal
 
   detail = changes.describe_effect(@score, picking.score(after))
   @saved.set(after.saved())
+  @held = after.saved()
   @notice = Notice { headline: "{headline}.", detail }
 }
 
 // A tab that was frozen hasn't heard what the others saved meanwhile. If so, this takes that in,
 // and the press is dropped, since it was meant for the old sheet.
 fn was_up_to_date() -> Bool {
-  claim result == (@current == old @current)
+  claim result == (@held == old @held)
 
-  shown = copy @current
+  shown = copy @held
   @saved.read_again()
-  @current == shown
+  @held == shown
 }
 
-// Otherwise Undo would wipe out what was done in the other tab.
-fn forget_history() {
+// Takes in another tab's work. The history goes, or Undo would wipe that out.
+fn catch_up() {
   claim not @history.can_undo() and not @history.can_redo() and @notice?.offer is none
 
+  @held = @saved.value
   @history.clear()
   @notice = Notice { headline: "The sheet was changed in another tab." }
 }

@@ -60,6 +60,14 @@ test "a change in another tab shows here, and can't be undone from here" {
   expect aisle_order(tab) == swapped_order and tab.is_disabled("Undo")
 }
 
+test "a sheet that's erased from the storage gives way to the original" {
+  tab = open_page()
+  tab.click("Down")
+  tab.store(:local, "sheet", none)
+  wait(1s)
+  expect aisle_order(tab) == original_order and tab.is_disabled("Undo")
+}
+
 // A tab that's frozen in the background doesn't hear what the others save.
 fn save_unheard(tab: BrowserTab, sheet: Sheet) {
   tab.hide()
