@@ -1,6 +1,7 @@
 import random
 import test_tabs { BrowserTab, css, open_blank_tab }
-import ./floor { Aisle }
+import ./floor { Aisle, Bay }
+import ./order_book { OrderBook }
 import ./sheet { Saved, Sheet, Zone }
 
 // Any sheet can come of this, even one whose aisles are all in one zone.
@@ -14,6 +15,25 @@ pub fn random_sheet(seed: u64) -> Sheet {
   for edit aisles in saved.zone_aisles { dice.shuffle(edit aisles) }
   for edit bays in saved.aisle_bays { dice.shuffle(edit bays) }
   Sheet.restore(saved) else panic("a shuffled sheet keeps the rules")
+}
+
+// The orders are of every size, and draw on few enough bays that some repeat.
+pub fn random_book(seed: u64, size: Size) -> OrderBook {
+  var dice = random.new(seed)
+  var text = ""
+  for number in 1..=size {
+    bays = List.filled_by(1 + dice.below(24), _ => Bay.all[dice.below(24)])
+    text += "\nOrder {number}:"
+    for _ in 0..=dice.below(24) { text += " {bays[dice.below(bays.size)].code()}" }
+  }
+
+  order_book.parse(text)
+}
+
+// The text of so many orders, each with all 24 bays once.
+pub fn full_orders(size: Size) -> Text {
+  bays = Bay.all.map(bay => bay.code()).join(" ")
+  List.filled_by(size, i => "Order {i + 1}: {bays}").join("\n")
 }
 
 // The outline only draws the rows near the screen, so this window is tall enough for them all.
