@@ -2,6 +2,7 @@
 import ./branches
 import ./changes { Change }
 import ./floor { Aisle, Bay }
+import ./order_book { OrderBook }
 import ./picking { Score, score }
 import ./sheet { Branch, Move, Sheet, Zone }
 
@@ -24,10 +25,10 @@ spec fn is_option(sheet: Sheet, change: Change) -> Bool {
 // `after` is the sheet that the change would leave.
 pub data Advice { change: Change, after: Sheet }
 
-pub fn best_change(sheet: Sheet) -> Advice? {
+pub fn best_change(sheet: Sheet, book: OrderBook) -> Advice? {
   // Advice never crushes more goods, and only lengthens the walk in order to crush fewer.
   claim if result is some(advice) {
-    (before, after) = (score(sheet), score(advice.after))
+    (before, after) = (score(sheet, book), score(advice.after, book))
     after.crushed < before.crushed
       or (after.crushed == before.crushed and after.metres < before.metres)
   }
@@ -38,23 +39,26 @@ pub fn best_change(sheet: Sheet) -> Advice? {
   // No single change does better. So if there's no advice, then none improves the sheet.
   claim every rival: Change {
     if is_option(sheet, rival) {
-      is_no_better(score(changes.applied(sheet, rival)), score(result?.after else sheet))
+      is_no_better(
+        score(changes.applied(sheet, rival), book),
+        score(result?.after else sheet, book),
+      )
     }
   }
 
   claim never panics
 
   var best: Advice? = none
-  var best_score = score(sheet)
+  var best_score = score(sheet, book)
   options = candidates(sheet)
   for tried, change in options {
-    invariant best_score == score(best?.after else sheet)
+    invariant best_score == score(best?.after else sheet, book)
     invariant every rival in options[..tried] {
-      is_no_better(score(changes.applied(sheet, rival)), best_score)
+      is_no_better(score(changes.applied(sheet, rival), book), best_score)
     }
 
     after = changes.applied(sheet, change) catch _ { panic("every candidate keeps the outline") }
-    after_score = score(after)
+    after_score = score(after, book)
     if is_better(after_score, best_score) {
       best = Advice { change, after }
       best_score = after_score

@@ -1,5 +1,5 @@
 import test_tabs { css, wait }
-import ./helpers { aisle_order, notice, open_page, reverse_aisle, totals }
+import ./helpers { aisle_order, notice, open_page, random_book, reverse_aisle, totals }
 
 fn shuffled(steps: [Change]) -> Sheet {
   var sheet = Sheet.original()
@@ -13,14 +13,16 @@ fn shuffled(steps: [Change]) -> Sheet {
 test "no change beats the advice, which does what it says" (
   earlier: [Change; 12],
   rivals: [Change; 20],
+  seed: u64?,
 ) {
   sheet = shuffled(earlier)
-  advice = best_change(sheet)
+  book = if seed is some(drawn) { random_book(drawn, 3) } else { order_book.samples }
+  advice = best_change(sheet, book)
   if advice is some(found) { expect changes.applied(sheet, found.change) == found.after }
-  best_score = score(advice?.after else sheet)
+  best_score = score(advice?.after else sheet, book)
   for rival in rivals {
     after = changes.applied(sheet, rival) catch _ { continue }
-    expect not is_better(score(after), best_score)
+    expect not is_better(score(after, book), best_score)
   }
 }
 

@@ -1,8 +1,9 @@
 import json
 import test_tabs { css }
 import ./floor { Bay }
-import ./goods { Order, good_in }
+import ./goods { good_in }
 import ./helpers { fold_at_random, open_page, random_sheet, stack }
+import ./order_book { samples }
 import ./picking
 
 with test_tabs
@@ -68,8 +69,8 @@ test "on a shuffled sheet, the totes, stamps and figures follow the lines as the
   expect drawn == sheet.route()
 
   var total_crushed = 0, total_metres = 0
-  for order in Order.all {
-    picked = drawn.filter(bay => order.bays.has(bay))
+  for order in samples.orders {
+    picked = drawn.filter(bay => order.cases_of(bay) > 0)
     expect stack(tab, order.name) == picked.map(bay => bay.code()).join(" ")
     handling = picked.map(bay => good_in(bay).handling)
     var crushed = 0
@@ -81,7 +82,7 @@ test "on a shuffled sheet, the totes, stamps and figures follow the lines as the
     }
 
     metres = picking.pick(sheet, order).metres()
-    expect tab.texts(css("[data-order={order.name}] dd b")) == ["{crushed}", "{metres} m"]
+    expect tab.texts(css("[data-order='{order.name}'] dd b")) == ["{crushed}", "{metres} m"]
     total_crushed += crushed
     total_metres += metres
   }

@@ -4,10 +4,9 @@ import ./branches
 import ./floor { Aisle, Bay, back_lane, dock, front_lane, lane_length }
 import ./goods { good_in }
 import ./goods_art { Case }
-import ./picking { Tote }
+import ./picking { Trolley }
 import ./planner
 import ./replay
-import ./sheet { Sheet }
 import ./walk
 
 const units_a_metre = 20
@@ -16,18 +15,19 @@ const units_a_metre = 20
 fn plan_x(metres: Int) -> Int { 40 + metres * units_a_metre }
 fn plan_y(metres: Int) -> Int { 312 - metres * units_a_metre }
 
-fn points_of(tote: Tote) -> Text {
-  legs = walk.round_trip(tote.bays)
+fn points_of(trolley: Trolley) -> Text {
+  legs = walk.round_trip(trolley.stops)
   legs.flat_map(leg => leg.spots().map(spot => "{plan_x(spot.x)},{plan_y(spot.y)}")).join(" ")
 }
 
 pub view FloorPlan() {
-  live before = picking.pick(Sheet.original(), planner.shown_order)
-  live now = planner.shown_tote
+  live before = planner.original_trolleys[planner.chosen_index]
+  live now = planner.chosen_trolley
+  live crushed = @now.totes.flat_map(tote => tote.crushed())
 
   <section class="floor" aria-labelledby="floor-title">
     <header>
-      <h2 id="floor-title">"{planner.shown_order.title}’s walk"</h2>
+      <h2 id="floor-title">"{planner.chosen_name}’s walk"</h2>
       <div class="keys">
         <span class="key key-before">"Before, {@before.metres()} m"</span>
         <span class="key key-now">"Now, {@now.metres()} m"</span>
@@ -37,16 +37,16 @@ pub view FloorPlan() {
     <svg
       viewBox="0 0 790 342"
       role="img"
-      aria-label="From the dock to {@now.bays.map(bay => bay.code()).join(", ")} and back"
+      aria-label="From the dock to {@now.stops.map(bay => bay.code()).join(", ")} and back"
     >
       <Lanes/>
       for aisle in Aisle.all { <AisleSign aisle={aisle}/> }
-      for bay in Bay.all { <Rack bay={bay} is_wanted={@now.bays.has(bay)}/> }
+      for bay in Bay.all { <Rack bay={bay} is_wanted={@now.stops.has(bay)}/> }
       <polyline class="walk-before" points={points_of(@before)}/>
       <polyline class="walk-now" points={points_of(@now)}/>
       <Dock/>
-      for index, bay in @now.bays key bay {
-        <Stop bay={bay} number={index + 1} is_crushed={@now.crushed().has(bay)}/>
+      for index, bay in @now.stops key bay {
+        <Stop bay={bay} number={index + 1} is_crushed={@crushed.has(bay)}/>
       }
       if replay.is_playing { <Picker/> }
     </svg>

@@ -1,4 +1,4 @@
-// What each bay holds, and the sample orders.
+// What each bay holds.
 import ./floor { Bay }
 
 // An ordinary good neither crushes nor gets crushed.
@@ -39,14 +39,3 @@ pub table good_in(bay: Bay) -> Good {
   :f3 => good("Tea bags", :ordinary, :cartons, "#6fae7c")
   :f4 => good("Lemonade", :heavy, :bottles, "#d5d94f")
 }
-
-// Each order takes one case from each of its bays, and fills one tote.
-pub table Order | title: Str     | bays: List<Bay> {
-  shop          | "Corner shop"  | [:a1, :a4, :b1, :b4, :d3, :f2]
-  cafe          | "Station café" | [:a3, :b2, :c2, :d1, :d2, :f4]
-  bakery        | "Mill bakery"  | [:c1, :c3, :c4, :d4, :e3, :f1]
-  hall          | "Village hall" | [:a2, :b3, :e1, :e2, :e4, :f3]
-}
-
-// Every bay is in some order, so that each row of the sheet bears on a tote.
-expect Bay.all.all(bay => Order.all.count(order => order.bays.has(bay)) == 1)

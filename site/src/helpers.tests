@@ -83,7 +83,7 @@ pub fn totals(tab: BrowserTab) -> List<Text> { tab.texts(css(".totals dd")) }
 
 // The bays in a tote from the bottom up, going by where their cases are really drawn.
 pub fn stack(tab: BrowserTab, order: Str) -> Text {
-  labels = css("[data-order={order}] .tag text")
+  labels = css("[data-order='{order}'] .tag text")
   texts = tab.texts(labels)
   if texts.is_empty() { return "" }
   boxes = tab.bounding_boxes(labels)

@@ -1,34 +1,35 @@
-// The sample orders, each with its tote, and their figures before and after the changes.
+// The orders, each with its totes, and their figures before and after the changes.
 import icons { Icon }
-import ./goods { Order }
+import markup
 import ./picking
 import ./planner
 import ./replay
-import ./sheet { Sheet }
 import ./tote_art { ToteDrawing }
 
 pub view Orders() {
   <section class="orders" aria-label="Sample orders">
-    for order in Order.all { <OrderBox order={order}/> }
+    for index, order in planner.book.orders key order.name {
+      <OrderBox
+        name={order.name}
+        before={planner.original_trolleys[index]}
+        now={planner.trolleys[index]}
+      />
+    }
   </section>
 }
 
-view OrderBox(order: Order) {
-  live before = picking.pick(Sheet.original(), order)
-  live tote = planner.totes[Int(order)]
+view OrderBox(name: Str, before: picking.Trolley, now: picking.Trolley) {
+  live is_chosen = name == planner.chosen_name
+  live totes = if @is_chosen { replay.totes } else { now.totes }
 
-  <article class="order" data-order={order.name}>
+  <article class="order" data-order={markup.attribute_text(name)}>
     <h2>
-      <button
-        class="plain"
-        aria-pressed={planner.shown_order == order}
-        on.click={planner.show_order(order)}
-      >
-        {order.title}<Icon name={icons.map_pin}/>
+      <button class="plain" aria-pressed={@is_chosen} on.click={planner.choose(name)}>
+        {name}<Icon name={icons.map_pin}/>
       </button>
     </h2>
-    <ToteDrawing tote={if order == planner.shown_order { replay.tote } else { @tote }}/>
-    <Figures before={@before.score()} now={@tote.score()}/>
+    for i, tote in @totes key i { <ToteDrawing tote={tote}/> }
+    <Figures before={before.score()} now={now.score()}/>
   </article>
 }
 

@@ -3,7 +3,6 @@ import icons { Icon }
 import ./branches
 import ./floor { Aisle, Bay }
 import ./goods { good_in }
-import ./picking
 import ./planner
 import ./sheet { Branch }
 
@@ -23,7 +22,7 @@ pub view BranchText(branch: Branch, is_folded: Bool = false) {
 // Folding a branch away mustn't make it look clean.
 view FoldedStamps(branch: Branch) {
   live count = branches.bays_under(planner.current, branch)
-    .count(bay => { not picking.stamps(planner.totes, bay).is_empty() })
+    .count(bay => { not planner.stamps[Int(bay)].is_empty() })
 
   if @count > 0 {
     <span class="stamp">" {@count.with_noun("stamp", "stamps")}"</span>
@@ -39,7 +38,7 @@ view AisleText(aisle: Aisle) {
 
 view BayText(bay: Bay) {
   live good = good_in(bay)
-  live stamps = picking.stamps(planner.totes, bay)
+  live stamps = planner.stamps[Int(bay)]
 
   <span class="bay-code">"{bay.code()} "</span>
   <span class="good-name">"{@good.title} "</span>

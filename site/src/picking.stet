@@ -1,32 +1,61 @@
 // What comes of picking the orders by a sheet: the stacks, the damage and the distance.
 import ./floor { Bay }
-import ./goods { Order, good_in }
+import ./goods { good_in }
+import ./order_book { Order, OrderBook }
 import ./sheet { Sheet }
 import ./walk
 
-// The bays that an order's goods came from. The first was picked first, and lies at the bottom.
-pub type Tote { pub readonly bays: List<Bay> }
-  claim every bay: Bay { @bays.count_of(bay) <= 1 }
+pub const tote_size = 6
 
-pub fn pick(sheet: Sheet, order: Order) -> Tote {
-  claim result.bays == sheet.route().filter(bay => order.bays.has(bay))
+// The bay that each case came from. The first was picked first, and lies at the bottom.
+pub data Tote { bays: List<Bay> }
+
+// An order's totes share a trolley, so they're all filled on one walk.
+pub data Trolley { stops: List<Bay>, totes: List<Tote> }
+
+pub fn pick(sheet: Sheet, order: Order) -> Trolley {
+  claim result.stops == sheet.route().filter(bay => order.cases_of(bay) > 0)
+
+  // Tote after tote, the cases come in the route's order.
+  claim cases_in(result.totes)
+    == result.stops.flat_map(bay => List.filled(order.cases_of(bay), bay))
 
   // No sheet makes a customer get too little, too much or the wrong thing.
-  claim every bay: Bay {
-    result.bays.count_of(bay) == if order.bays.has(bay) { 1 } else { 0 }
+  claim every bay: Bay { cases_in(result.totes).count_of(bay) == order.cases_of(bay) }
+  claim are_packed(result.totes)
+
+  stops = sheet.route().filter(bay => order.cases_of(bay) > 0)
+  totes = pack(stops.flat_map(bay => List.filled(order.cases_of(bay), bay)))
+  Trolley { stops, totes }
+}
+
+spec fn cases_in(totes: [Tote]) -> [Bay] { totes.flat_map(tote => tote.bays) }
+
+// Only the last tote holds fewer than six, and none is empty or holds more.
+spec fn are_packed(totes: [Tote]) -> Bool {
+  every i in 0..totes.size {
+    1 <= totes[i].bays.size <= 6 and (totes[i].bays.size == 6 or i == totes.size - 1)
   }
-
-  Tote { bays: sheet.route().filter(bay => order.bays.has(bay)) }
 }
 
-pub fn Tote.after_picks(self, count: Size) -> Tote {
-  Tote { bays: @bays[..min(count, @bays.size)] }
+fn pack(cases: [Bay]) -> List<Tote> {
+  claim cases_in(result) == cases and are_packed(result)
+
+  var totes = List<Tote>()
+  for bays in cases.chunks(tote_size) { totes.push(Tote { bays }) }
+  totes
 }
 
-pub fn Tote.metres(self) -> Int {
-  claim result == walk.trip_length(@bays)
+// The totes partway through the walk. Those that haven't been started are there, empty.
+pub fn Trolley.totes_after(self, stop_count: Size) -> List<Tote> {
+  visited = @stops[..min(stop_count, @stops.size)]
+  @totes.map(tote => Tote { bays: tote.bays.filter(bay => visited.has(bay)) })
+}
 
-  walk.round_trip(@bays).sum(leg => leg.metres())
+pub fn Trolley.metres(self) -> Int {
+  claim result == walk.trip_length(@stops)
+
+  walk.round_trip(@stops).sum(leg => leg.metres())
 }
 
 // Weight bears down through whatever lies between, so the two needn't touch.
@@ -44,30 +73,34 @@ fn Tote.crushes(self, heavy: Bay, fragile: Bay) -> Bool {
   @bays[height + 1..].has(heavy)
 }
 
-spec fn Tote.is_crushed(self, bay: Bay) -> Bool {
-  any heavy: Bay { @is_crushing(heavy, bay) }
+spec fn Tote.is_crushed_at(self, level: Int) -> Bool {
+  0 <= level < @bays.size
+    and good_in(@bays[level]).handling == :fragile
+    and any above in level + 1..@bays.size { good_in(@bays[above]).handling == :heavy }
 }
 
 spec fn Tote.is_unharmed(self) -> Bool {
-  every bay: Bay { not @is_crushed(bay) }
+  every level in 0..@bays.size { not @is_crushed_at(level) }
 }
 
-// The goods that are spoiled. Each counts once, however much lands on it.
+// The bay of each case that's spoiled. A case counts once, however much lands on it.
 pub fn Tote.crushed(self) -> List<Bay> {
-  claim every bay: Bay {
-    result.count_of(bay) == if @is_crushed(bay) { 1 } else { 0 }
-  }
+  claim result
+    == range_list(0, @bays.size).filter(level => @is_crushed_at(level)).map(level => @bays[level])
+  claim result.is_empty() == @is_unharmed()
 
-  @bays.filter(fragile => @bays.any(heavy => @crushes(heavy, fragile)))
+  top_heavy = @bays.find_last_where(bay => good_in(bay).handling == :heavy) else return []
+  @bays[..top_heavy].filter(bay => good_in(bay).handling == :fragile)
 }
 
-// What's stamped beside a bay: the bays whose goods land on its own, and those that its own land
-// on.
-pub data Stamps { crushed_by: List<Bay>, lands_on: List<Bay> }
+// What's stamped beside a bay: how many cases it loses, the bays whose goods land on its own, and
+// those that its own land on.
+pub data Stamps { cases_lost: Int, crushed_by: List<Bay>, lands_on: List<Bay> }
 
 pub fn Stamps.is_empty(self) -> Bool { @crushed_by.is_empty() and @lands_on.is_empty() }
 
 pub fn stamps(totes: [Tote], bay: Bay) -> Stamps {
+  claim result.cases_lost == totes.sum(tote => tote.crushed().count_of(bay))
   claim every other: Bay {
     result.crushed_by.has(other) == any tote in totes { tote.is_crushing(other, bay) }
   }
@@ -77,44 +110,44 @@ pub fn stamps(totes: [Tote], bay: Bay) -> Stamps {
   }
 
   Stamps {
+    cases_lost: totes.sum(tote => tote.crushed().count(lost => lost == bay)),
     crushed_by: Bay.all.filter(heavy => totes.any(tote => tote.crushes(heavy, bay))),
     lands_on: Bay.all.filter(fragile => totes.any(tote => tote.crushes(bay, fragile))),
   }
 }
 
-// A tote for each of `Order.all`.
-pub fn pick_all(sheet: Sheet) -> List<Tote> {
-  claim result.size == Order.all.size
-  claim every order: Order { result[Int(order)] == pick(sheet, order) }
+// A trolley for each order.
+pub fn pick_all(sheet: Sheet, book: OrderBook) -> List<Trolley> {
+  claim result == book.orders.map(order => pick(sheet, order))
 
-  Order.all.map(order => pick(sheet, order))
+  book.orders.map(order => pick(sheet, order))
 }
 
 pub data Score { crushed: Int, metres: Int }
 
-pub fn Tote.score(self) -> Score {
-  claim result.crushed == @bays.count(bay => @is_crushed(bay))
-  claim result.metres == walk.trip_length(@bays)
-  claim (result.crushed == 0) == @is_unharmed()
-
-  // These bounds only serve to show that the totals can't overflow.
-  claim 0 <= result.crushed <= Bay.all.size and 0 <= result.metres <= 10_000
-
-  proof pigeonhole(@bays, bay => bay, Bay.all)
-  Score { crushed: @crushed().size, metres: @metres() }
+spec fn Trolley.is_unharmed(self) -> Bool {
+  every tote in @totes { tote.is_unharmed() }
 }
 
-// The totals over all the sample orders.
-pub fn score(sheet: Sheet) -> Score {
-  claim result.crushed == Order.all.sum(order => pick(sheet, order).score().crushed)
-  claim result.metres == Order.all.sum(order => pick(sheet, order).score().metres)
+pub fn Trolley.score(self) -> Score {
+  claim result.crushed == @totes.sum(tote => tote.crushed().size)
+  claim result.metres == walk.trip_length(@stops)
+  claim (result.crushed == 0) == @is_unharmed()
 
-  // The page says "Nothing crushed" just when no tote has a heavy good above a fragile one.
-  claim (result.crushed == 0) == every order: Order { pick(sheet, order).is_unharmed() }
+  Score { crushed: @totes.sum(tote => tote.crushed().size), metres: @metres() }
+}
+
+// The totals over all the orders.
+pub fn score(sheet: Sheet, book: OrderBook) -> Score {
+  claim result.crushed == book.orders.sum(order => pick(sheet, order).score().crushed)
+  claim result.metres == book.orders.sum(order => pick(sheet, order).score().metres)
+
+  // The page says "Nothing crushed" just when no tote has a heavy case above a fragile one.
+  claim (result.crushed == 0) == every order in book.orders { pick(sheet, order).is_unharmed() }
 
   claim never panics
   claim terminates
 
-  scores = pick_all(sheet).map(tote => tote.score())
+  scores = pick_all(sheet, book).map(trolley => trolley.score())
   Score { crushed: scores.sum(part => part.crushed), metres: scores.sum(part => part.metres) }
 }

@@ -3,7 +3,8 @@ import storage
 import extra/undo { History }
 import ./advice
 import ./changes { Change }
-import ./goods { Order }
+import ./floor { Bay }
+import ./order_book
 import ./picking
 import ./sheet { Branch, Sheet, read_saved }
 
@@ -15,8 +16,6 @@ pub data Notice {
   is_refusal: Bool = false,
   offer: Change? = none,
 }
-
-pub const original_score = picking.score(Sheet.original())
 
 live saved = storage.slot(
   "sheet",
@@ -30,20 +29,32 @@ var held = @saved.value
 var history = History<Sheet>.new()
 
 pub var selected = Branch.aisle(:a)
-pub var shown_order = Order.shop
+pub live book = order_book.samples
+pub var chosen_name = @book.orders[0].name
 pub var notice: Notice? = none
 
 pub live current = Sheet.restore(@held) else panic("only a good sheet is read or saved")
 pub live is_saved_unreadable = @saved.is_unreadable
 pub live can_undo = @history.can_undo()
 pub live can_redo = @history.can_redo()
-pub live totes = picking.pick_all(@current)
-pub live shown_tote = @totes[Int(@shown_order)]
-pub live score = picking.score(@current)
+pub live trolleys = picking.pick_all(@current, @book)
+pub live score = picking.score(@current, @book)
+pub live original_trolleys = picking.pick_all(Sheet.original(), @book)
+pub live original_score = picking.score(Sheet.original(), @book)
+
+live totes = @trolleys.flat_map(trolley => trolley.totes)
+
+// These are for each of `Bay.all`.
+pub live stamps = Bay.all.map(bay => picking.stamps(@totes, bay))
+
+pub live chosen_index = @book.orders.find_where(order => order.name == @chosen_name)
+  else panic("one of the orders is always chosen")
+
+pub live chosen_trolley = @trolleys[@chosen_index]
 
 pub fn select(branch: Branch) { @selected = branch }
 
-pub fn show_order(order: Order) { @shown_order = order }
+pub fn choose(name: Str) { @chosen_name = name }
 
 // Returns false if the press was dropped, to catch up with another tab.
 pub fn make(change: Change) -> ignorable Bool {
@@ -102,18 +113,18 @@ fn carry_out(change: Change) {
 }
 
 pub fn suggest() {
-  claim before advice.best_change(sheet) { sheet == old @current }
+  claim before advice.best_change(sheet, book) { sheet == old @current and book == old @book }
   claim any advice.best_change returned found { @notice?.offer == found?.change }
   claim switch_to never called and identical(@history, old @history)
 
   // The effect that's promised compares this sheet with the one on offer.
   claim before changes.describe_effect(from, to) {
-    from == picking.score(old @current) and any advice.best_change returned found {
-      found is some(best) and to == picking.score(best.after)
+    from == picking.score(old @current, old @book) and any advice.best_change returned found {
+      found is some(best) and to == picking.score(best.after, old @book)
     }
   }
 
-  best = advice.best_change(@current) else {
+  best = advice.best_change(@current, @book) else {
     @notice = Notice {
       headline: "No single move improves this sheet.",
       detail: "A few together still might.",
@@ -124,7 +135,7 @@ pub fn suggest() {
 
   @notice = Notice {
     headline: "{changes.propose(best.change, best.after)}.",
-    detail: changes.describe_effect(@score, picking.score(best.after)),
+    detail: changes.describe_effect(@score, picking.score(best.after, @book)),
     offer: best.change,
   }
 }
@@ -154,7 +165,7 @@ fn switch_to(after: Sheet, headline: Str) {
   claim @notice?.offer is none
   claim @notice is some(shown) and not shown.is_refusal
 
-  detail = changes.describe_effect(@score, picking.score(after))
+  detail = changes.describe_effect(@score, picking.score(after, @book))
   @saved.set(after.saved())
   @held = after.saved()
   @notice = Notice { headline: "{headline}.", detail }

@@ -1,4 +1,4 @@
-// Plays the chosen order's walk, so that its tote can be watched filling up.
+// Plays the chosen order's walk, so that its totes can be watched filling up.
 import ./planner
 import ./walk
 
@@ -7,13 +7,13 @@ const metres_a_second = 14.0
 pub var is_playing = false
 var walked = 0.0
 
-pub live progress = walk.progress(walk.round_trip(planner.shown_tote.bays), @walked)
+pub live progress = walk.progress(walk.round_trip(planner.chosen_trolley.stops), @walked)
 
-// The chosen order's tote, with only what's been picked so far.
-pub live tote = if @is_playing {
-  planner.shown_tote.after_picks(@progress.legs_done)
+// The chosen order's totes, with only what's been picked so far.
+pub live totes = if @is_playing {
+  planner.chosen_trolley.totes_after(@progress.legs_done)
 } else {
-  planner.shown_tote
+  planner.chosen_trolley.totes
 }
 
 pub fn toggle() {
@@ -23,11 +23,11 @@ pub fn toggle() {
 
 task play {
   run while @is_playing
-  restart on planner.shown_tote
+  restart on planner.chosen_name, planner.chosen_trolley
 
   @walked = 0.0
   var last_frame = await Window.next_frame()
-  while @walked < F64(planner.shown_tote.metres()) {
+  while @walked < F64(planner.chosen_trolley.metres()) {
     now = await Window.next_frame()
 
     // A hidden tab gets no frames, and the picker shouldn't leap ahead when it's shown again.

@@ -12,35 +12,35 @@ fn start_walking() -> BrowserTab {
 
 test "the crackers are whole until the tins arrive" {
   tab = start_walking()
-  crushed = css("[data-order=shop] .crushed text")
-  expect stack(tab, "shop") == ""
+  crushed = css("[data-order='Corner shop'] .crushed text")
+  expect stack(tab, "Corner shop") == ""
 
   // At 14 m a second, A4 is reached after 1.2 s, and B1 after 2.6 s.
   wait(2s)
-  expect stack(tab, "shop") == "A1 A4" and tab.texts(crushed) == []
+  expect stack(tab, "Corner shop") == "A1 A4" and tab.texts(crushed) == []
   wait(700ms)
-  expect stack(tab, "shop") == "A1 A4 B1" and tab.texts(crushed) == ["A1 Crackers"]
+  expect stack(tab, "Corner shop") == "A1 A4 B1" and tab.texts(crushed) == ["A1 Crackers"]
 
   // That makes 37.8 m, which is 3.8 m up aisle B.
   expect tab.attribute(css(".picker"), "transform") == "translate(280.0 236.0)"
   wait(8s)
-  expect stack(tab, "shop") == "A1 A4 B1 B4 D3 F2" and tab.is_visible("Walk it")
+  expect stack(tab, "Corner shop") == "A1 A4 B1 B4 D3 F2" and tab.is_visible("Walk it")
 }
 
 test "stopping halfway shows the full tote again" {
   tab = start_walking()
   wait(2s)
   tab.click("Stop")
-  expect stack(tab, "shop") == "A1 A4 B1 B4 D3 F2" and tab.count(css(".picker")) == 0
+  expect stack(tab, "Corner shop") == "A1 A4 B1 B4 D3 F2" and tab.count(css(".picker")) == 0
 }
 
 test "the picker starts again from the dock if the route or the order changes" {
   tab = start_walking()
   wait(2s)
   tab.click("Reverse")
-  expect stack(tab, "shop") == ""
+  expect stack(tab, "Corner shop") == ""
   wait(1500ms)
-  expect stack(tab, "shop") == "A4"
+  expect stack(tab, "Corner shop") == "A4"
   tab.click("Village hall")
-  expect stack(tab, "hall") == "" and stack(tab, "shop") == "A4 A1 B1 B4 D3 F2"
+  expect stack(tab, "Village hall") == "" and stack(tab, "Corner shop") == "A4 A1 B1 B4 D3 F2"
 }
