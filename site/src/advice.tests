@@ -62,5 +62,8 @@ test "following the suggestions clears every stamp and shortens the walk" with t
   expect notice(tab).starts_with("No single move improves this sheet")
   reverse_aisle(tab, "b")
   reverse_aisle(tab, "a")
-  expect tab.has_text(css(".goal"), "can you also make the walk shorter")
+  expect tab.has_text(
+    css(".goal"),
+    "can you also make the walk shorter than it was? It can be done.",
+  )
 }

@@ -6,13 +6,13 @@ import ./orders { Orders, Totals }
 import ./outline { Outline }
 import ./planner
 
-// Nothing else can save a sheet, so the claims about `switch_to` cover every save.
+// Nothing else can save, so the claims about `switch_to` cover every save.
 claim never uses Storage.set except [planner.switch_to]
 
-// No control saves over a sheet that this tab hasn't shown.
+// No control saves over a sheet or orders that this tab hasn't shown.
 claim before planner.switch_to(_, _) { planner.was_up_to_date returned true }
 
-// Nor does any replace the sheet without going through Undo's history.
+// Nor does any replace either without going through Undo's history.
 claim before planner.switch_to(_, _) {
   History.record called or History.undo returned true or History.redo returned true
 }
@@ -50,7 +50,8 @@ view Goal() {
       if @saving > 0 {
         " And the walk is {@saving} m shorter than before. That’s a sheet worth pinning up."
       } else {
-        " Now, can you also make the walk shorter than it was? It can be done."
+        " Now, can you also make the walk shorter than it was?"
+        if planner.has_samples { " It can be done." }
       }
     }
   </p>

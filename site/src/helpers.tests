@@ -67,6 +67,17 @@ pub fn reverse_aisle(tab: BrowserTab, id: Str) {
   tab.click("Reverse")
 }
 
+pub const orders_field = "Orders, one to a line"
+
+pub fn apply_orders(tab: BrowserTab, text: Str) {
+  tab.click("Edit orders")
+  tab.press("ctrl+a")
+  tab.paste(orders_field, text)
+  tab.click("Apply")
+}
+
+pub fn box_names(tab: BrowserTab) -> Text { tab.texts(css(".order h2")).join(", ") }
+
 // Folds about half of the aisles, and then about half of the zones.
 pub fn fold_at_random(tab: BrowserTab, seed: u64) {
   var dice = random.new(seed)

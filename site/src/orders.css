@@ -1,5 +1,8 @@
 .orders { display: grid; grid-template-columns: repeat(4, minmax(0, 1fr)); gap: 0.6rem }
 
+header { grid-column: 1 / -1; display: flex; align-items: center; justify-content: space-between }
+header > :global(button) { background: var(--paper); box-shadow: 0 0 0 1px #0003 }
+
 .order {
   position: relative;
   display: grid;

@@ -1,13 +1,22 @@
 // The orders, each with its totes, and their figures before and after the changes.
 import icons { Icon }
 import markup
+import ./order_editor { EditOrders }
 import ./picking
 import ./planner
 import ./replay
 import ./tote_art { ToteDrawing }
 
 pub view Orders() {
-  <section class="orders" aria-label="Sample orders">
+  live count = planner.book.orders.size.with_noun("order", "orders")
+
+  <section class="orders" aria-labelledby="orders-title">
+    <header>
+      <h2 id="orders-title">
+        if planner.has_samples { "Sample orders" } else { "Your {@count}" }
+      </h2>
+      <EditOrders/>
+    </header>
     for index, order in planner.book.orders key order.name {
       <OrderBox
         name={order.name}

@@ -99,8 +99,9 @@ view NoticeLine() {
       if notice.is_refusal { <span class="stamp">"Refused"</span> " " }
       <b>"{notice.headline} "</b>
       <span class="detail">{notice.detail}</span>
-    } else if planner.is_saved_unreadable {
-      <b>"The saved sheet couldn’t be read."</b>
+    } else if planner.is_sheet_unreadable or planner.is_book_unreadable {
+      if planner.is_sheet_unreadable { <b>"The saved sheet couldn’t be read. "</b> }
+      if planner.is_book_unreadable { <b>"The saved orders couldn’t be read."</b> }
     } else {
       "Drag a zone, an aisle or a bay, or select it and use the buttons."
     }

@@ -1,12 +1,12 @@
-// The sheet that's being edited, and what follows from it.
+// The sheet and the orders that are being edited, and what follows from them.
 import storage
 import extra/undo { History }
 import ./advice
 import ./changes { Change }
 import ./floor { Bay }
-import ./order_book
+import ./order_book { OrderBook }
 import ./picking
-import ./sheet { Branch, Sheet, read_saved }
+import ./sheet { Branch, Saved, Sheet, read_saved }
 
 // What came of the last thing that was tried. Every change replaces it, so an `offer` can't go
 // stale.
@@ -17,24 +17,37 @@ pub data Notice {
   offer: Change? = none,
 }
 
-live saved = storage.slot(
+// One step of Undo, which changes either the sheet or the orders.
+pub data Plan { sheet: Saved, book: OrderBook }
+
+// These are saved apart, so that damage to one doesn't cost the other.
+live saved_sheet = storage.slot(
   "sheet",
   Sheet.original().saved(),
   from_text: read_saved,
-  on.outside_change: catch_up(),
+  on.outside_change: catch_up("The sheet was changed in another tab."),
+)
+
+live saved_book = storage.slot(
+  "orders",
+  order_book.samples,
+  on.outside_change: catch_up("The orders were changed in another tab."),
 )
 
 // The page works from this copy of what's saved, because a proof can't see into the storage.
-var held = @saved.value
-var history = History<Sheet>.new()
+pub var plan = Plan { sheet: @saved_sheet.value, book: @saved_book.value }
+
+var history = History<Plan>.new()
 
 pub var selected = Branch.aisle(:a)
-pub live book = order_book.samples
-pub var chosen_name = @book.orders[0].name
+pub var chosen_name = @plan.book.orders[0].name
 pub var notice: Notice? = none
 
-pub live current = Sheet.restore(@held) else panic("only a good sheet is read or saved")
-pub live is_saved_unreadable = @saved.is_unreadable
+pub live current = Sheet.restore(@plan.sheet) else panic("only a good sheet is read or saved")
+pub live book = @plan.book
+pub live has_samples = @book == order_book.samples
+pub live is_sheet_unreadable = @saved_sheet.is_unreadable
+pub live is_book_unreadable = @saved_book.is_unreadable
 pub live can_undo = @history.can_undo()
 pub live can_redo = @history.can_redo()
 pub live trolleys = picking.pick_all(@current, @book)
@@ -60,11 +73,14 @@ pub fn choose(name: Str) { @chosen_name = name }
 pub fn make(change: Change) -> ignorable Bool {
   // The change that's asked for is the one that's carried out.
   claim if result and changes.is_allowed(change) {
-    @held == changes.applied(old @current, change).saved()
+    @plan.sheet == changes.applied(old @current, change).saved()
   }
 
-  claim if result and not changes.is_allowed(change) { @held == old @held }
-  claim result or @held != old @held
+  claim if result and not changes.is_allowed(change) { @plan == old @plan }
+  claim result or @plan != old @plan
+
+  // Rearranging the sheet never changes the orders.
+  claim if result { @plan.book == old @plan.book }
 
   if not was_up_to_date() { return false }
   carry_out(change)
@@ -85,8 +101,11 @@ fn carry_out(change: Change) {
 
   // Any other switches to just the sheet that `applied` gives, as one step of Undo.
   claim if has_effect { switch_to.calls.size == 1 and History.record.calls.size == 1 }
-  claim before switch_to(after, _) { changes.applied(was, change) returned after }
-  claim before History<Sheet>.record(_, earlier) { earlier == was }
+  claim before switch_to(after, _) {
+    any changes.applied returned sheet { after.sheet == sheet.saved() }
+  }
+
+  claim before History<Plan>.record(_, earlier) { earlier == old @plan }
 
   after = changes.applied(@current, change) catch refusal {
     @notice = Notice {
@@ -103,13 +122,13 @@ fn carry_out(change: Change) {
     return
   }
 
-  @history.record(@current)
+  @history.record(@plan)
   @selected = match change {
     :move(move) => move.branch
     :reverse(aisle) => :aisle(aisle)
   }
 
-  switch_to(after, changes.describe(change, after))
+  switch_to(Plan { ..@plan, sheet: after.saved() }, changes.describe(change, after))
 }
 
 pub fn suggest() {
@@ -140,52 +159,110 @@ pub fn suggest() {
   }
 }
 
-pub fn start_over() {
-  if not was_up_to_date() or @current == Sheet.original() { return }
-  @history.record(@current)
-  switch_to(Sheet.original(), "Back to the original sheet")
+// Fails with BadOrders, or returns false if the press was dropped, to catch up with another tab.
+pub fn apply_orders(text: Str) -> Bool {
+  // Orders are taken whole or not at all, and never change the sheet.
+  claim if fails { @plan == old @plan and identical(@history, old @history) }
+  claim if succeeds and result { order_book.parse(text) returns whole and @plan.book == whole }
+  claim if succeeds and result { @plan.sheet == old @plan.sheet }
+  claim if succeeds { result or @plan != old @plan }
+
+  entered = order_book.parse(text)
+  if not was_up_to_date() { return false }
+  step_to(Plan { ..@plan, book: entered }, "Changed the orders")
+  true
+}
+
+// Returns false if the press was dropped, as `make` does.
+pub fn start_over() -> ignorable Bool {
+  claim if result {
+    @plan == Plan { sheet: Sheet.original().saved(), book: old @plan.book }
+  }
+
+  claim result or @plan != old @plan
+
+  if not was_up_to_date() { return false }
+  step_to(Plan { ..@plan, sheet: Sheet.original().saved() }, "Back to the original sheet")
+  true
+}
+
+fn step_to(after: Plan, headline: Str) {
+  claim @plan == after
+
+  // The same plan is no step. Any other is one step of Undo, and withdraws what was on offer.
+  claim if after == old @plan { switch_to never called and identical(@history, old @history) }
+  claim if after != old @plan { History.record.calls.size == 1 and @notice?.offer is none }
+  claim before History<Plan>.record(_, earlier) { earlier == old @plan }
+
+  if after == @plan { return }
+  @history.record(@plan)
+  switch_to(after, headline)
 }
 
 pub fn undo() {
   if not was_up_to_date() { return }
-  var earlier = copy @current
+  var earlier = copy @plan
   if @history.undo(edit earlier) { switch_to(earlier, "Undone") }
 }
 
 pub fn redo() {
   if not was_up_to_date() { return }
-  var later = copy @current
+  var later = copy @plan
   if @history.redo(edit later) { switch_to(later, "Redone") }
 }
 
-fn switch_to(after: Sheet, headline: Str) {
-  claim @held == after.saved()
+fn switch_to(after: Plan, headline: Str) {
+  claim @plan == after
 
-  // An offer is for one sheet, and lapses with it.
+  // An offer is for one plan, and lapses with it.
   claim @notice?.offer is none
   claim @notice is some(shown) and not shown.is_refusal
 
-  detail = changes.describe_effect(@score, picking.score(after, @book))
-  @saved.set(after.saved())
-  @held = after.saved()
+  score_before = copy @score
+  has_new_orders = after.book != @plan.book
+  if after.sheet != @plan.sheet { @saved_sheet.set(after.sheet) }
+  if has_new_orders { @saved_book.set(after.book) }
+  show(after)
+
+  // To compare the totals of different orders would say nothing about the sheet.
+  detail = if has_new_orders {
+    "The same sheet, with {after.book.orders.size.with_noun("order", "orders")}."
+  } else {
+    changes.describe_effect(score_before, @score)
+  }
+
   @notice = Notice { headline: "{headline}.", detail }
 }
 
-// A tab that was frozen hasn't heard what the others saved meanwhile. If so, this takes that in,
-// and the press is dropped, since it was meant for the old sheet.
-fn was_up_to_date() -> Bool {
-  claim result == (@held == old @held)
+fn show(next: Plan) {
+  claim @plan == next
 
-  shown = copy @held
-  @saved.read_again()
-  @held == shown
+  // An order stays chosen while its name exists, and otherwise the first entered is.
+  spec is_kept = any order in next.book.orders { order.name == old @chosen_name }
+  claim @chosen_name == if is_kept { old @chosen_name } else { next.book.orders[0].name }
+
+  @plan = next
+  if not next.book.orders.any(order => order.name == @chosen_name) {
+    @chosen_name = next.book.orders[0].name
+  }
+}
+
+// A tab that was frozen hasn't heard what the others saved meanwhile. If so, this takes that in,
+// and the press is dropped, since it was meant for the old sheet and orders.
+fn was_up_to_date() -> Bool {
+  claim result == (@plan == old @plan)
+
+  shown = copy @plan
+  @saved_sheet.read_again()
+  @saved_book.read_again()
+  @plan == shown
 }
 
 // Takes in another tab's work. The history goes, or Undo would wipe that out.
-fn catch_up() {
+fn catch_up(headline: Str) {
   claim not @history.can_undo() and not @history.can_redo() and @notice?.offer is none
 
-  @held = @saved.value
+  show(Plan { sheet: @saved_sheet.value, book: @saved_book.value })
   @history.clear()
-  @notice = Notice { headline: "The sheet was changed in another tab." }
+  @notice = Notice { headline }
 }
