@@ -4,8 +4,10 @@ import test_tabs { BrowserTab, css, wait }
 import ./branches
 import ./floor { Aisle, Bay }
 import ./helpers {
-  aisle_order, first_bays, line, notice, open_page, random_sheet, reverse_aisle, totals,
+  aisle_order, box_names, first_bays, line, notice, open_page, orders_field, random_sheet,
+  reverse_aisle, totals,
 }
+import ./order_book { samples }
 import ./sheet { Saved, Zone }
 
 with test_tabs
@@ -152,11 +154,112 @@ test "editing goes on when nothing can be saved" {
   expect aisle_order(tab) == swapped_order
 }
 
-type Step = reverse(Aisle) | down(Branch) | leave_aisle(Bay) | undo | redo | start_over
+fn stored_book(tab: BrowserTab) -> OrderBook {
+  json.decode<OrderBook>(tab.stored(:local, "orders") else return samples)
+}
+
+test "a sheet that was saved before there were orders opens with the samples" {
+  tab = open_page()
+  tab.store(
+    :local,
+    "sheet",
+    `{"zones":["blue","green","amber"],"zone_aisles":[["b","a"],["c","d"],["e","f"]],`
+      + `"aisle_bays":[["a1","a2","a3","a4"],["b1","b2","b3","b4"],["c1","c2","c3","c4"],`
+      + `["d1","d2","d3","d4"],["e1","e2","e3","e4"],["f1","f2","f3","f4"]]}`,
+  )
+  tab.reload()
+  expect aisle_order(tab) == swapped_order and totals(tab) == ["7 → 7", "494 → 530 m +36"]
+  expect notice(tab).starts_with("Drag a zone")
+}
+
+test "another tab's orders show here, and clear Undo and the suggestion" {
+  tab = open_page()
+  for button in ["Down", "Suggest", "Edit orders"] { tab.click(button) }
+  helpers.apply_orders(open_page(), "Inn: F1")
+  wait(1s)
+  expect tab.has_text(css("#editor-problem"), "The orders were changed in another tab.")
+  expect tab.value(orders_field) == order_book.write(samples)
+  tab.click("Cancel")
+  expect box_names(tab) == "Inn" and aisle_order(tab) == swapped_order
+  expect tab.is_disabled("Undo") and tab.is_visible("Suggest")
+}
+
+test "a tab that slept through another's orders catches up, and changes nothing" {
+  set_time_limit(120s)
+  theirs = order_book.parse("Inn: F1")
+  tab = open_page()
+  tab.click("Down")
+  helpers.apply_orders(tab, "Deli: A1 F2")
+  tab.click("Suggest")
+  tab.store(:local, "orders", json.encode(theirs), is_heard: false)
+  tab.click(each("Do it", "Undo", "Start over"))
+  expect stored_book(tab) == theirs and box_names(tab) == "Inn"
+  expect aisle_order(tab) == swapped_order and tab.is_disabled("Undo")
+  expect notice(tab) == "The orders were changed in another tab."
+}
+
+test "Apply in a tab that's behind says so, and keeps her text for a second press" {
+  set_time_limit(120s)
+  inn = order_book.parse("Inn: F1")
+  (sheet, orders) =
+    each((random_sheet(2), samples), (Sheet.original(), inn), (random_sheet(2), inn))
+  tab = open_page()
+  save_unheard(tab, sheet)
+  tab.store(:local, "orders", json.encode(orders), is_heard: false)
+  helpers.apply_orders(tab, "Deli: a1")
+  expect stored_sheet(tab) == sheet and stored_book(tab) == orders
+  expect tab.has_text(css("#editor-problem"), "changed in another tab. Press Apply")
+  expect tab.value(orders_field) == "Deli: a1"
+  tab.click("Apply")
+  expect stored_sheet(tab) == sheet and box_names(tab) == "Deli"
+  tab.click("Undo")
+  expect stored_sheet(tab) == sheet and stored_book(tab) == orders
+}
+
+test "damaged orders are set aside, and don't cost a good sheet" {
+  set_time_limit(120s)
+  tab = open_page()
+  tab.click("Down")
+  for (good, bad) in [
+    ("Inn", "Deli"), ("Inn", ""), ("Inn", "In:n"), ("Inn", " Inn"), ("Inn", `I\nn`),
+    ("[20,", "[24,"), ("[20,", "[-1,"), ("[20,", "["), ("[7,", "[0,"), (`]}]}`, ""),
+  ] {
+    text = json.encode(order_book.parse("Deli: A1x20 B1\nInn: A1x7")).replace(good, bad)
+    tab.store(:local, "orders", text)
+    tab.reload()
+    expect aisle_order(tab) == swapped_order and totals(tab) == ["7 → 7", "494 → 530 m +36"]
+    expect notice(tab) == "The saved orders couldn’t be read."
+  }
+
+  tab.store(:local, "orders", `{"orders":[]}`)
+  tab.reload()
+  tab.click("Reverse")
+  expect tab.stored(:local, "orders") == `{"orders":[]}`
+  helpers.apply_orders(tab, "Inn: F1")
+  expect tab.stored(:local, "orders.unread") == `{"orders":[]}`
+}
+
+test "a damaged sheet doesn't cost good orders" {
+  tab = open_page()
+  helpers.apply_orders(tab, "Inn: F1")
+  tab.store(:local, "sheet", "?")
+  tab.reload()
+  expect box_names(tab) == "Inn" and notice(tab) == "The saved sheet couldn’t be read."
+}
+
+type Step =
+  | reverse(Aisle)
+  | apply(Text)
+  | down(Branch)
+  | leave_aisle(Bay)
+  | undo
+  | redo
+  | start_over
 
 fn take_step(tab: BrowserTab, step: Step) {
   match step {
     :reverse(aisle) => reverse_aisle(tab, aisle.name)
+    :apply(text) => helpers.apply_orders(tab, text)
     :down(branch) => {
       tab.click(line(branches.id_of(branch)))
       if tab.is_enabled("Down") { tab.click("Down") }
@@ -176,13 +279,16 @@ fn stored_sheet(tab: BrowserTab) -> Sheet {
   Sheet.restore(json.decode<Saved>(text)) else panic("what's saved breaks a rule")
 }
 
-// Checks the page after each step against a plain list of the sheets so far.
+// Checks the page after each step against a plain list of the sheets and orders so far.
 fn check_history(steps: [Step]) {
   tab = open_page()
-  var versions: List<Sheet> = [Sheet.original()], at = 0
+  var versions: List<(Sheet, OrderBook)> = [(Sheet.original(), samples)], at = 0
   for step in steps {
     take_step(tab, step)
-    stored = stored_sheet(tab)
+    (sheet, orders) = (stored_sheet(tab), stored_book(tab))
+    stored = (sheet, orders)
+    if step is :apply(text) { expect stored == (versions[at].0, order_book.parse(text)) }
+    if step is not (:apply(_) | :undo | :redo) { expect orders == versions[at].1 }
     match step {
       :undo => at = max(at - 1, 0)
       :redo => at = min(at + 1, versions.size - 1)
@@ -195,7 +301,8 @@ fn check_history(steps: [Step]) {
     }
 
     expect stored == versions[at]
-    expect tab.texts(css(".line .bay-code")) == stored.route().map(bay => bay.code())
+    expect tab.texts(css(".line .bay-code")) == sheet.route().map(bay => bay.code())
+    expect box_names(tab) == orders.orders.map(order => order.name).join(", ")
     expect tab.is_enabled("Undo") == (at > 0)
     expect tab.is_enabled("Redo") == (at < versions.size - 1)
   }
@@ -217,6 +324,7 @@ test "Undo, Redo and what's saved agree with a plain list of sheets" {
     steps += [:undo, :undo, :undo, :redo, :redo]
   }
 
+  for text in ["Inn: F1", "Inn: f1", "Deli: A1x2 B1\nInn: F1"] { steps.push(:apply(text)) }
   var dice = random.new(each(1, 2, 3))
   dice.shuffle(edit steps)
   check_history(steps)
