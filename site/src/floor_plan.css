@@ -14,7 +14,7 @@ header {
   padding: 0.55rem 0.75rem;
 }
 
-h2 { margin-inline-end: auto; font-size: 1.1rem }
+h2 { margin-inline-end: auto; font-size: 1.1rem; overflow-wrap: anywhere }
 header button { min-width: 5.5rem }
 
 .keys { display: flex; gap: 1rem }

@@ -92,9 +92,15 @@ pub fn fold(tab: BrowserTab, id: Str) {
 
 pub fn totals(tab: BrowserTab) -> List<Text> { tab.texts(css(".totals dd")) }
 
-// The bays in a tote from the bottom up, going by where their cases are really drawn.
+// The bays in an order's totes, with a bar between one tote and the next.
 pub fn stack(tab: BrowserTab, order: Str) -> Text {
-  labels = css("[data-order='{order}'] .tag text")
+  totes = "[data-order='{order}'] .totes > svg"
+  List.filled_by(tab.count(css(totes)), i => layers(tab, "{totes}:nth-child({i + 1})")).join(" | ")
+}
+
+// The bays in a tote from the bottom up, going by where their cases are really drawn.
+fn layers(tab: BrowserTab, tote: Str) -> Text {
+  labels = css("{tote} .tag text")
   texts = tab.texts(labels)
   if texts.is_empty() { return "" }
   boxes = tab.bounding_boxes(labels)

@@ -4,6 +4,8 @@ header { grid-column: 1 / -1; display: flex; align-items: center; justify-conten
 header > :global(button) { background: var(--paper); box-shadow: 0 0 0 1px #0003 }
 
 .order {
+  --across: var(--totes);
+  grid-column: span var(--across);
   position: relative;
   display: grid;
   align-content: start;
@@ -14,7 +16,9 @@ header > :global(button) { background: var(--paper); box-shadow: 0 0 0 1px #0003
   box-shadow: 0 1px 3px #0003;
 }
 
-h2 { font-size: 1rem }
+.totes { display: grid; grid-template-columns: repeat(var(--across), minmax(0, 1fr)); gap: 0.3rem 1.8rem }
+
+h2 { font-size: 1rem; overflow-wrap: anywhere }
 
 h2 button {
   all: unset;
@@ -67,6 +71,7 @@ dd b { font-size: 1.1rem }
 
 @container (width < 33rem) {
   .orders { grid-template-columns: repeat(2, minmax(0, 1fr)) }
+  .order { --across: min(var(--totes), 2) }
 }
 
 @media (max-width: 30rem) {

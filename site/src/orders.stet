@@ -31,13 +31,15 @@ view OrderBox(name: Str, before: picking.Trolley, now: picking.Trolley) {
   live is_chosen = name == planner.chosen_name
   live totes = if @is_chosen { replay.totes } else { now.totes }
 
-  <article class="order" data-order={markup.attribute_text(name)}>
+  <article class="order" style.--totes="{now.totes.size}" data-order={markup.attribute_text(name)}>
     <h2>
       <button class="plain" aria-pressed={@is_chosen} on.click={planner.choose(name)}>
-        {name}<Icon name={icons.map_pin}/>
+        <span>{name}</span><Icon name={icons.map_pin}/>
       </button>
     </h2>
-    for i, tote in @totes key i { <ToteDrawing tote={tote}/> }
+    <div class="totes">
+      for i, tote in @totes key i { <ToteDrawing tote={tote}/> }
+    </div>
     <Figures before={before.score()} now={now.score()}/>
   </article>
 }

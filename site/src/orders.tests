@@ -1,5 +1,5 @@
 import test_tabs { css }
-import ./helpers { open_page, reverse_aisle, stack, totals }
+import ./helpers { apply_orders, open_page, reverse_aisle, stack, totals }
 
 with test_tabs
 
@@ -37,4 +37,28 @@ test "a screen reader is told each tote's stack, and what's crushed in it" {
   reverse_aisle(tab, "e")
   expect tab.name_of(css("[data-order='Village hall'] svg[role=img]"))
     == "From the bottom: Crisps (crushed), Bean tins, Detergent, Sponges, Light bulbs, Tea bags"
+}
+
+test "an order's box has all its totes, which share one walk" {
+  tab = open_page()
+  apply_orders(tab, "School: A1x4 A3x4 B1")
+  expect stack(tab, "School") == "A1 A1 A1 A1 A3 A3 | A3 A3 B1"
+  expect tab.texts(css(".stop")) == ["1", "2", "3"] and tab.count(css(".line .stamp")) == 0
+  expect totals(tab) == ["0 → 0", "44 → 44 m"] and tab.count(css(".crushed")) == 0
+  reverse_aisle(tab, "a")
+  expect stack(tab, "School") == "A3 A3 A3 A3 A1 A1 | A1 A1 B1"
+  expect totals(tab) == ["0 → 2 +2", "44 → 44 m"] and tab.texts(css(".stop.crushed")) == ["2"]
+  expect tab.count(css(".totes > :first-child .crushed")) == 0
+  expect tab.count(css(".totes > :last-child .crushed")) == 2
+}
+
+test "an order stays chosen while its name exists, and otherwise the first entered is" {
+  tab = open_page()
+  tab.click("Mill bakery")
+  apply_orders(tab, "Inn: F1\nMill bakery: A1")
+  expect tab.is_visible("Mill bakery’s walk") and tab.is_visible("Now, 16 m")
+  apply_orders(tab, "Deli: A1\nInn: F1")
+  expect tab.is_visible("Deli’s walk")
+  tab.click("Undo")
+  expect tab.is_visible("Inn’s walk") and tab.is_visible("Now, 76 m")
 }

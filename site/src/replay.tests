@@ -1,5 +1,5 @@
 import test_tabs { BrowserTab, css, wait }
-import ./helpers { open_page, stack }
+import ./helpers { apply_orders, open_page, stack }
 
 with test_tabs
 
@@ -43,4 +43,19 @@ test "the picker starts again from the dock if the route or the order changes" {
   expect stack(tab, "Corner shop") == "A4"
   tab.click("Village hall")
   expect stack(tab, "Village hall") == "" and stack(tab, "Corner shop") == "A4 A1 B1 B4 D3 F2"
+}
+
+test "an order's totes fill in turn" {
+  tab = open_page()
+  tab.set_frame_rate(10)
+  apply_orders(tab, "School: A1x4 A3x4 B1")
+  tab.click("Walk it")
+
+  // A1 is reached after 0.6 s, A3 after 1 s, and B1 after 2.1 s.
+  wait(850ms)
+  expect stack(tab, "School") == "A1 A1 A1 A1 | "
+  wait(700ms)
+  expect stack(tab, "School") == "A1 A1 A1 A1 A3 A3 | A3 A3"
+  wait(1s)
+  expect stack(tab, "School") == "A1 A1 A1 A1 A3 A3 | A3 A3 B1"
 }

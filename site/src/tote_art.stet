@@ -9,16 +9,22 @@ const case_height = 30
 const crushed_height = 18
 
 pub view ToteDrawing(tote: Tote) {
+  // A bay's cases lie together, so in one tote they're all crushed or none is.
   live crushed = tote.crushed()
   live contents = tote.bays.map(bay => {
     "{good_in(bay).title}{if @crushed.has(bay) { " (crushed)" } else { "" }}"
   })
 
+  // A case is known by its bay, and by how many from that bay are under it.
+  live cases = List.filled_by(tote.bays.size, level => {
+    bay = tote.bays[level]
+    (bay, tote.bays[..level].count(under => under == bay), level)
+  })
+
   <svg viewBox="0 0 200 198" role="img" aria-label="From the bottom: {@contents.join(", ")}">
     <path class="back" d="M8 8h184l-5 182H13z"/>
     // The cases keep one order in the markup, so that they slide when the stack changes.
-    for bay in Bay.all {
-      level = tote.bays.find(bay) else continue
+    for (bay, nth, level) in @cases.sorted_by(case => Int(case.0)) key "{bay.name}-{nth}" {
       rise = tote.bays[..level].sum(under => if @crushed.has(under) {
         crushed_height
       } else {
