@@ -1,6 +1,6 @@
 import test_tabs { BrowserTab, css, open_blank_tab, wait }
 import ./helpers {
-  aisle_order, first_bays, fold, fold_at_random, line, line_text, notice, open_page,
+  aisle_order, apply_orders, first_bays, fold, fold_at_random, line, line_text, notice, open_page,
 }
 
 with test_tabs
@@ -227,4 +227,26 @@ test "a stamp's tooltip names the other goods" {
   tab.hover(css("[data-branch=a1] .stamp"))
   wait(1s)
   expect tab.is_visible("Crushed by tomato tins, soup tins, water")
+}
+
+test "a bay that loses several cases gives the number, on paper too" {
+  tab = open_page()
+  apply_orders(tab, "Deli: b1, a1x2 B1\n\nKiosk: A1 F2")
+  expect helpers.stack(tab, "Deli") == "A1 A1 B1 B1"
+  expect tab.texts(css(".order dd b")) == ["2", "32 m", "1", "86 m"]
+  for is_printing in [true, false] {
+    tab.set_printing(is_printing)
+    expect tab.texts(css(".line:has(.stamp)")) == [
+      "1.1.1 A1 Crackers fragile 3 crushed by B1 F2",
+      "1.2.1 B1 Tomato tins heavy Lands on A1",
+      "3.2.2 F2 Water heavy Lands on A1",
+    ]
+  }
+
+  tab.click(line("b"))
+  tab.click("Up")
+  expect helpers.totals(tab) == ["3 → 1 −2", "118 → 118 m"]
+  expect notice(tab).ends_with("2 fewer crushed, same distance.")
+  expect line_text(tab, "a1") == "1.2.1 A1 Crackers fragile Crushed by F2"
+  expect line_text(tab, "b1") == "1.1.1 B1 Tomato tins heavy"
 }

@@ -36,6 +36,18 @@
 
 .stamp { margin-inline-start: auto }
 
+/* Real orders can put eight bays on one stamp, which then takes two lines. */
+.stamp.long {
+  max-width: 9.5rem;
+  padding: 1px 3px 0;
+  font-size: 0.66rem;
+  line-height: 1;
+  letter-spacing: 0;
+  text-align: center;
+  white-space: normal;
+  rotate: -1deg;
+}
+
 .grip { display: flex; margin-inline-start: auto; color: #a9a392; cursor: grab }
 .stamp + .grip { margin-inline-start: 0 }
 
@@ -45,6 +57,7 @@
 
 @media (max-width: 30rem) {
   .line { gap: 0.3rem }
+  .handling:has(~ .long) { display: none }
 
   .stamp {
     padding-inline: 3px;

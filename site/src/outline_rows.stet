@@ -45,7 +45,7 @@ view BayText(bay: Bay) {
   if @good.handling != :ordinary {
     <span class="handling is-{@good.handling.name}">"{@good.handling.name} "</span>
   }
-  <Stamp words="Crushed by" bays={@stamps.crushed_by}/>
+  <Stamp words={if @stamps.cases_lost > 1 { "{@stamps.cases_lost} crushed by" } else { "Crushed by" }} bays={@stamps.crushed_by}/>
   <Stamp words="Lands on" bays={@stamps.lands_on}/>
 }
 
@@ -53,6 +53,7 @@ view Stamp(words: Str, bays: [Bay]) {
   if bays.is_empty() { return }
   <span
     class="stamp"
+    class.long={bays.size > 3}
     data-tip="{words} {bays.map(bay => good_in(bay).title.lower_ascii()).join(", ")}"
   >
     "{words} {bays.map(bay => bay.code()).join(" ")}"
