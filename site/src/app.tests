@@ -2,7 +2,7 @@ import json
 import test_tabs { css }
 import ./floor { Bay }
 import ./goods { good_in }
-import ./helpers { fold_at_random, open_page, random_sheet, stack }
+import ./helpers { apply_orders, fold_at_random, open_page, random_sheet, stack }
 import ./order_book { samples }
 import ./picking
 
@@ -15,6 +15,34 @@ test "the page fits narrow screens" {
     tab.resize(width, 800)
     expect not tab.overflows_horizontally(css("html"))
     expect not tab.overflows_horizontally(css("[role=tree]"))
+  }
+}
+
+test "the longest names, stamps and totals fit any screen" {
+  set_time_limit(120s)
+  heavy = Bay.all.filter(bay => good_in(bay).handling == :heavy)
+  lines = List.filled_by(each(4, 200), i => {
+    "{i.zero_pad(3)}{"W".repeat(27)}: E1x20 A3 F1 {heavy[i % heavy.size].code()}"
+  })
+
+  tab = open_page()
+  apply_orders(tab, lines.join("\n"))
+  tab.click(helpers.line("amber"))
+  for _ in 0..2 { tab.click("Up") }
+  stamp = css("[role=tree] [data-branch=e1] .stamp")
+  if lines.size == 200 {
+    expect tab.texts(stamp) == ["400 crushed by B1 B3 B4 C4 D4 E4 F2 F4"]
+  }
+
+  for width in [340, 390, 768, 1024, 1280] {
+    tab.resize(width, 800)
+    expect not tab.overflows_horizontally(css("html"))
+    expect not tab.overflows_horizontally(css("[role=tree]"))
+    if lines.size == 200 {
+      expect tab.bounding_box(css("table")).width <= tab.bounding_box(css(".order-list")).width
+    }
+
+    expect tab.bounding_box(stamp).height < 32.0
   }
 }
 

@@ -40,7 +40,8 @@ h2 button:focus-visible::after { outline: 2px solid var(--ring); outline-offset:
 dl { display: grid; grid-template-columns: 1fr; gap: 0; margin: 0 }
 .figure { display: flex; flex-wrap: wrap; align-items: baseline; justify-content: space-between }
 dt { font-size: 0.75rem; font-weight: 400; color: var(--faint-ink) }
-dd { margin: 0; white-space: nowrap; font-family: var(--font-heading) }
+dd { margin: 0 }
+.comparison { white-space: nowrap; font-family: var(--font-heading) }
 dd b { font-size: 1.1rem }
 .before { color: var(--faint-ink) }
 
@@ -58,10 +59,20 @@ dd b { font-size: 1.1rem }
 
 .totals { --faint-ink: #bfc4c9; display: flex; flex-wrap: wrap; align-items: center; gap: 0 1rem }
 .totals > span { width: 5.2rem; font-size: 0.75rem; color: var(--faint-ink) }
-.totals dl { grid-template-columns: 6rem 9.5rem }
-.totals .figure { display: block; line-height: 1.2 }
+.totals dl { display: flex; flex-wrap: wrap; column-gap: 1rem }
+.totals .figure { display: block; min-width: 5rem; line-height: 1.2 }
+.totals .figure + .figure { min-width: 9.5rem }
 .totals dd { font-size: 1.05rem }
 .totals dd b { font-size: 1.7rem }
+
+/* The chosen order's box goes under the list, or beside it if there's room. */
+:global(.order-list) + .order { grid-column: 1 / -1 }
+
+/* Beside the list, a second row of totes is kept small, so that the floor plan stays in view. */
+@container (width >= 44rem) {
+  :global(.order-list) + .order { --across: min(var(--totes), 2); grid-column: span 2 }
+  :global(.order-list) + .order .totes:has(> :global(:nth-child(3))) { padding-inline: 9%; column-gap: 0.6rem }
+}
 
 @container (33rem <= width < 44rem) {
   .figure { display: block }
@@ -76,4 +87,6 @@ dd b { font-size: 1.1rem }
 
 @media (max-width: 30rem) {
   .totals > span { width: 100% }
+  .totals dd { font-size: 0.9rem }
+  .totals dd b { font-size: 1.3rem }
 }

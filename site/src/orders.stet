@@ -2,10 +2,13 @@
 import icons { Icon }
 import markup
 import ./order_editor { EditOrders }
+import ./order_list { OrderList }
 import ./picking
 import ./planner
 import ./replay
 import ./tote_art { ToteDrawing }
+
+const max_boxes = 4
 
 pub view Orders() {
   live count = planner.book.orders.size.with_noun("order", "orders")
@@ -17,12 +20,22 @@ pub view Orders() {
       </h2>
       <EditOrders/>
     </header>
-    for index, order in planner.book.orders key order.name {
+    if planner.book.orders.size > max_boxes {
+      <OrderList/>
       <OrderBox
-        name={order.name}
-        before={planner.original_trolleys[index]}
-        now={planner.trolleys[index]}
+        key={planner.chosen_name}
+        name={planner.chosen_name}
+        before={planner.original_trolleys[planner.chosen_index]}
+        now={planner.chosen_trolley}
       />
+    } else {
+      for index, order in planner.book.orders key order.name {
+        <OrderBox
+          name={order.name}
+          before={planner.original_trolleys[index]}
+          now={planner.trolleys[index]}
+        />
+      }
     }
   </section>
 }
@@ -61,11 +74,15 @@ view Figures(before: picking.Score, now: picking.Score) {
 view Figure(title: Str, unit: Str, before: Int, now: Int) {
   <div class="figure">
     <dt>{title}</dt>
-    <dd>
-      <span class="before">"{before} → "</span>
-      <b>"{now}{unit} "</b>
-      if now < before { <span class="delta better">"−{before - now}"</span> }
-      if now > before { <span class="delta worse">"+{now - before}"</span> }
-    </dd>
+    <dd><Comparison unit={unit} before={before} now={now}/></dd>
   </div>
+}
+
+pub view Comparison(unit: Str, before: Int, now: Int) {
+  <span class="comparison">
+    <span class="before">"{before} → "</span>
+    <b>"{now}{unit} "</b>
+    if now < before { <span class="delta better">"−{before - now}"</span> }
+    if now > before { <span class="delta worse">"+{now - before}"</span> }
+  </span>
 }

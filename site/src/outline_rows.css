@@ -38,13 +38,14 @@
 
 /* Real orders can put eight bays on one stamp, which then takes two lines. */
 .stamp.long {
-  max-width: 9.5rem;
+  max-width: 10.5rem;
   padding: 1px 3px 0;
-  font-size: 0.66rem;
+  font-size: 0.68rem;
   line-height: 1;
   letter-spacing: 0;
   text-align: center;
   white-space: normal;
+  text-wrap: balance;
   rotate: -1deg;
 }
 

@@ -45,17 +45,24 @@ view BayText(bay: Bay) {
   if @good.handling != :ordinary {
     <span class="handling is-{@good.handling.name}">"{@good.handling.name} "</span>
   }
-  <Stamp words={if @stamps.cases_lost > 1 { "{@stamps.cases_lost} crushed by" } else { "Crushed by" }} bays={@stamps.crushed_by}/>
+  <Stamp
+    words={if @stamps.cases_lost > 1 { "{@stamps.cases_lost} crushed by" } else { "Crushed by" }}
+    bays={@stamps.crushed_by}
+  />
   <Stamp words="Lands on" bays={@stamps.lands_on}/>
 }
 
+const longest_in_full_size = "Crushed by B1 B4 F2".size
+
 view Stamp(words: Str, bays: [Bay]) {
+  live text = "{words} {bays.map(bay => bay.code()).join(" ")}"
+
   if bays.is_empty() { return }
   <span
     class="stamp"
-    class.long={bays.size > 3}
+    class.long={@text.size > longest_in_full_size}
     data-tip="{words} {bays.map(bay => good_in(bay).title.lower_ascii()).join(", ")}"
   >
-    "{words} {bays.map(bay => bay.code()).join(" ")}"
+    {@text}
   </span>
 }

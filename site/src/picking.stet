@@ -151,3 +151,17 @@ pub fn score(sheet: Sheet, book: OrderBook) -> Score {
   scores = pick_all(sheet, book).map(trolley => trolley.score())
   Score { crushed: scores.sum(part => part.crushed), metres: scores.sum(part => part.metres) }
 }
+
+// The positions of these scores, most crushed first, and ties as they came.
+pub fn worst_first(scores: [Score]) -> List<Int> {
+  claim is_permutation(result, range_list(0, scores.size))
+  claim every later in 0..result.size {
+    every earlier in 0..later {
+      (one, other) = (result[earlier], result[later])
+      scores[one].crushed > scores[other].crushed
+        or (scores[one].crushed == scores[other].crushed and one < other)
+    }
+  }
+
+  List.filled_by(scores.size, i => Int(i)).sorted_by(i => (-scores[i].crushed, i))
+}
