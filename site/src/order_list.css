@@ -13,8 +13,21 @@
   box-shadow: 0 1px 3px #0003;
 }
 
-.order-list :global(:is(th, td)) { min-width: 0; height: 2.25rem; padding: 0.25rem 0.5rem }
-.order-list :global(tbody tr) { position: relative }
+/* A table would lay out all 200 rows after each move. As grids, those out of view are skipped. */
+.order-list :global(:is(table, thead, tbody)) { display: block }
+.order-list :global(thead) { position: sticky; top: 0; z-index: 1 }
+.order-list :global(tr) { display: grid; grid-template-columns: minmax(0, 1fr) 5.5rem 8rem }
+.order-list :global(tbody tr) { content-visibility: auto; contain-intrinsic-size: auto 2.25rem; position: relative }
+
+.order-list :global(:is(th, td)) {
+  align-content: center;
+  width: auto;
+  min-width: 0;
+  height: auto;
+  min-height: 2.25rem;
+  padding: 0.25rem 0.5rem;
+}
+
 .order-list :global(tr:has(:checked)) { --row-background: var(--highlight) }
 
 label { display: flex; align-items: center; gap: 0.4rem; font-weight: 600; overflow-wrap: anywhere }

@@ -57,7 +57,8 @@ test "200 full orders are all listed, and all count" {
   expect listed_names(tab) == List.filled_by(200, i => "Order {i + 1}").join(", ")
   expect tab.texts(css(".order-list b")).join("") == "6204 m".repeat(200)
   expect totals(tab) == ["1200 → 1200", "40800 → 40800 m"]
-  tab.click("Order 200")
+  tab.press_in(role(:radio, "Order 1"), "up")
+  expect tab.bounding_box(role(:radio, "Order 200")).overlaps(tab.bounding_box(css(".order-list")))
   expect box_names(tab) == "Order 200" and tab.count(css(".totes > svg")) == 4
   expect line_text(tab, "a1") == "1.1.1 A1 Crackers fragile 200 crushed by B1"
   expect line_text(tab, "e1") == "3.1.1 E1 Light bulbs fragile"

@@ -36,9 +36,8 @@
 
 .stamp { margin-inline-start: auto }
 
-/* Real orders can put eight bays on one stamp, which then takes two lines. */
+/* Real orders can put eight bays on one stamp, which may then take two lines. */
 .stamp.long {
-  max-width: 10.5rem;
   padding: 1px 3px 0;
   font-size: 0.68rem;
   line-height: 1;

@@ -99,6 +99,9 @@ pub data Stamps { cases_lost: Int, crushed_by: List<Bay>, lands_on: List<Bay> }
 
 pub fn Stamps.is_empty(self) -> Bool { @crushed_by.is_empty() and @lands_on.is_empty() }
 
+const heavy_bays = Bay.all.filter(bay => good_in(bay).handling == :heavy)
+const fragile_bays = Bay.all.filter(bay => good_in(bay).handling == :fragile)
+
 pub fn stamps(totes: [Tote], bay: Bay) -> Stamps {
   claim result.cases_lost == totes.sum(tote => tote.crushed().count_of(bay))
   claim every other: Bay {
@@ -111,8 +114,8 @@ pub fn stamps(totes: [Tote], bay: Bay) -> Stamps {
 
   Stamps {
     cases_lost: totes.sum(tote => tote.crushed().count(lost => lost == bay)),
-    crushed_by: Bay.all.filter(heavy => totes.any(tote => tote.crushes(heavy, bay))),
-    lands_on: Bay.all.filter(fragile => totes.any(tote => tote.crushes(bay, fragile))),
+    crushed_by: heavy_bays.filter(heavy => totes.any(tote => tote.crushes(heavy, bay))),
+    lands_on: fragile_bays.filter(fragile => totes.any(tote => tote.crushes(bay, fragile))),
   }
 }
 
