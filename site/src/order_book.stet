@@ -61,6 +61,10 @@ pub type Fault =
 pub type BadOrders = empty | line(number: Int, fault: Fault)
 
 pub fn parse(text: Str) -> OrderBook {
+  // The orders are taken whole: each line that isn't blank gives one, in turn.
+  spec entered = text.lines().filter(line => not is_blank(line))
+  claim if succeeds { are_read_from(result.orders, entered) }
+
   var orders = List<Order>()
   for index, line in text.lines() {
     if is_blank(line) { continue }
@@ -70,6 +74,11 @@ pub fn parse(text: Str) -> OrderBook {
 
   if orders.is_empty() { fail BadOrders.empty }
   OrderBook { orders }
+}
+
+spec fn are_read_from(orders: [Order], lines: [Str]) -> Bool {
+  orders.size == lines.size
+    and every i in 0..lines.size { parse_line(lines[i]) returns order and orders[i] == order }
 }
 
 fn is_blank(line: Str) -> Bool { unicode.trim(line).is_empty() }

@@ -5,29 +5,58 @@ import ./order_book { Order, OrderBook }
 import ./sheet { Sheet }
 import ./walk
 
-pub const tote_size = 6
+part proofs/picking
+
+const tote_size = 6
 
 // The bay that each case came from. The first was picked first, and lies at the bottom.
-pub data Tote { bays: List<Bay> }
+pub type Tote { pub readonly bays: List<Bay> }
+  claim @bays.size <= tote_size
 
 // An order's totes share a trolley, so they're all filled on one walk.
-pub data Trolley { stops: List<Bay>, totes: List<Tote> }
+pub type Trolley { pub readonly stops: List<Bay>, pub readonly totes: List<Tote> }
+  claim every bay: Bay { @stops.count_of(bay) <= 1 }
+  // This bound, like those in `score`, only serves to show that the totals can't overflow.
+  claim @totes.size <= 100
 
 pub fn pick(sheet: Sheet, order: Order) -> Trolley {
   claim result.stops == sheet.route().filter(bay => order.cases_of(bay) > 0)
 
   // Tote after tote, the cases come in the route's order.
-  claim cases_in(result.totes)
-    == result.stops.flat_map(bay => List.filled(order.cases_of(bay), bay))
+  claim cases_in(result.totes) == result.stops.flat_map(bay => repeated(bay, order.cases_of(bay)))
 
   // No sheet makes a customer get too little, too much or the wrong thing.
   claim every bay: Bay { cases_in(result.totes).count_of(bay) == order.cases_of(bay) }
   claim are_packed(result.totes)
 
   stops = sheet.route().filter(bay => order.cases_of(bay) > 0)
-  totes = pack(stops.flat_map(bay => List.filled(order.cases_of(bay), bay)))
-  Trolley { stops, totes }
+  Trolley { stops, totes: pack(cases_from(stops, order)) }
 }
+
+fn cases_from(stops: [Bay], order: Order) -> List<Bay> {
+  claim result == stops.flat_map(bay => repeated(bay, order.cases_of(bay)))
+  claim every bay: Bay {
+    result.count_of(bay) == stops.count_of(bay) * order.cases_of(bay)
+  }
+
+  claim result.size <= stops.size * order_book.max_cases
+
+  var cases = List<Bay>()
+  for done, stop in stops {
+    invariant cases == stops[..done].flat_map(bay => repeated(bay, order.cases_of(bay)))
+    invariant every bay: Bay {
+      cases.count_of(bay) == stops[..done].count_of(bay) * order.cases_of(bay)
+    }
+
+    invariant cases.size <= done * order_book.max_cases
+
+    cases.grow_by(order.cases_of(stop), stop)
+  }
+
+  cases
+}
+
+spec fn repeated(bay: Bay, count: Int) -> [Bay] { range_list(0, count).map(_ => bay) }
 
 spec fn cases_in(totes: [Tote]) -> [Bay] { totes.flat_map(tote => tote.bays) }
 
@@ -40,9 +69,17 @@ spec fn are_packed(totes: [Tote]) -> Bool {
 
 fn pack(cases: [Bay]) -> List<Tote> {
   claim cases_in(result) == cases and are_packed(result)
+  claim result.size <= cases.size / tote_size + 1
 
-  var totes = List<Tote>()
-  for bays in cases.chunks(tote_size) { totes.push(Tote { bays }) }
+  count = (cases.size + tote_size - 1) / tote_size
+  totes = List.filled_by(count, i => Tote {
+    bays: cases[i * tote_size..min((i + 1) * tote_size, cases.size)],
+  })
+
+  prove every i in 0..=count {
+    cases_in(totes[..i]) == cases[..min(i * tote_size, cases.size)]
+  }
+
   totes
 }
 
@@ -90,6 +127,7 @@ pub fn Tote.crushed(self) -> List<Bay> {
   claim result.is_empty() == @is_unharmed()
 
   top_heavy = @bays.find_last_where(bay => good_in(bay).handling == :heavy) else return []
+  proof crushed_lie_under_top_heavy(self, top_heavy, @bays.size)
   @bays[..top_heavy].filter(bay => good_in(bay).handling == :fragile)
 }
 
@@ -121,7 +159,8 @@ pub fn stamps(totes: [Tote], bay: Bay) -> Stamps {
 
 // A trolley for each order.
 pub fn pick_all(sheet: Sheet, book: OrderBook) -> List<Trolley> {
-  claim result == book.orders.map(order => pick(sheet, order))
+  claim result.size == book.orders.size
+  claim every i in 0..result.size { result[i] == pick(sheet, book.orders[i]) }
 
   book.orders.map(order => pick(sheet, order))
 }
@@ -136,7 +175,9 @@ pub fn Trolley.score(self) -> Score {
   claim result.crushed == @totes.sum(tote => tote.crushed().size)
   claim result.metres == walk.trip_length(@stops)
   claim (result.crushed == 0) == @is_unharmed()
+  claim 0 <= result.crushed <= 600 and 0 <= result.metres <= 10_000
 
+  proof pigeonhole(@stops, bay => bay, Bay.all)
   Score { crushed: @totes.sum(tote => tote.crushed().size), metres: @metres() }
 }
 
@@ -151,8 +192,20 @@ pub fn score(sheet: Sheet, book: OrderBook) -> Score {
   claim never panics
   claim terminates
 
-  scores = pick_all(sheet, book).map(trolley => trolley.score())
-  Score { crushed: scores.sum(part => part.crushed), metres: scores.sum(part => part.metres) }
+  var crushed = 0, metres = 0
+  for done, next in book.orders {
+    invariant crushed == book.orders[..done].sum(order => pick(sheet, order).score().crushed)
+    invariant metres == book.orders[..done].sum(order => pick(sheet, order).score().metres)
+    invariant (crushed == 0)
+      == every order in book.orders[..done] { pick(sheet, order).is_unharmed() }
+    invariant 0 <= crushed <= 600 * done and 0 <= metres <= 10_000 * done
+
+    part = pick(sheet, next).score()
+    crushed += part.crushed
+    metres += part.metres
+  }
+
+  Score { crushed, metres }
 }
 
 // The positions of these scores, most crushed first, and ties as they came.

@@ -102,7 +102,7 @@ fn carry_out(change: Change) {
   // Any other switches to just the sheet that `applied` gives, as one step of Undo.
   claim if has_effect { switch_to.calls.size == 1 and History.record.calls.size == 1 }
   claim before switch_to(after, _) {
-    any changes.applied returned sheet { after.sheet == sheet.saved() }
+    after.sheet == changes.applied(was, change).saved() and after.book == old @plan.book
   }
 
   claim before History<Plan>.record(_, earlier) { earlier == old @plan }

@@ -159,6 +159,7 @@ pub fn Sheet.aisles(self) -> List<Aisle> {
 pub fn Sheet.route(self) -> List<Bay> {
   // However the sheet is arranged, no bay is missed or visited twice.
   claim every bay: Bay { result.count_of(bay) == 1 }
+  claim result.size <= Bay.all.size
 
   // The line numbers only go up, which leaves just one order for the bays to come in.
   claim every later in 0..result.size {
@@ -171,6 +172,7 @@ pub fn Sheet.route(self) -> List<Bay> {
   }
 
   proof bays_come_in_order(self, aisles)
+  proof pigeonhole(aisles.flat_map(aisle => @bays_in(aisle)), bay => bay, Bay.all)
   aisles.flat_map(aisle => @bays_in(aisle))
 }
 
