@@ -1,16 +1,17 @@
 # Pick Route Outline
 
 The order in which a picker walks is the order in which things land in the tote. This page sets that
-order out as a numbered route sheet of zones, aisles and bays. As you rearrange it, four sample
-orders restack in their totes, and show what's crushed and how far the picker walks, before and now.
+order out as a numbered route sheet of zones, aisles and bays. As you rearrange it, the orders restack
+in their totes, and show what's crushed and how far the picker walks, before and now. Paste in a day's
+real orders, or try the four samples.
 
-The original sheet crushes 7 goods in 494 m. There's one that crushes none in 476 m.
+With the samples, the original sheet crushes 7 cases in 494 m. There's one that crushes none in 476 m.
 
 It's written in Stet, whose pages are experimental, and has only been tried in Chromium. It has no
-server, and keeps the sheet in the browser's storage.
+server, and keeps the sheet and the orders in the browser's storage.
 
     stet run --watch    # serves the page, and needs Node 22.15 or later
-    stet test           # the page tests need Chromium
+    stet test --scripts # the page tests need Chromium, and test/speed.py needs Python too
     stet prove
 
 ## Using it
@@ -18,13 +19,15 @@ server, and keeps the sheet in the browser's storage.
 - **Drag** a zone, an aisle or a bay, or select it and press **Up** or **Down**. Alt, Shift and an
   arrow move it among its siblings. A finger rests on a line to lift it.
 - **Reverse** has an aisle picked from its far end, and **To zone** shifts it into another zone.
-- **Click a tote** to see its walk on the floor plan, and **Walk it** to watch it fill.
-- **Suggest** offers the single move that saves the most goods, and then the most metres.
+- **Edit orders** opens them as text. Escape is the same as Cancel.
+- **Choose an order** to see its walk on the floor plan, and **Walk it** to watch its totes fill. In
+  the list, the arrow keys choose.
+- **Suggest** offers the single move that saves the most cases, and then the most metres.
 - The buttons on the clipboard fold the bays away, undo, redo, start over and print.
 
 ## Its rules
 
-These are proved, for every sheet that any changes can lead to:
+These are proved, for every sheet that any changes can lead to, and any orders:
 
 - **The sheet.** Every bay is on the route exactly once, under its own aisle, and every aisle is in
   one zone. That goes for a sheet that's loaded from storage too. The route takes the bays in the
@@ -38,37 +41,50 @@ These are proved, for every sheet that any changes can lead to:
   drop on the middle of a heading counts as is only tested.
 - **Reversing** an aisle reverses its bays and nothing else, and doing it twice restores the sheet
   exactly.
-- **Making a change.** In a tab that's up to date, one that's refused, or that moves nothing, saves
-  nothing and leaves Undo and Redo as they were. Any other passes the changed sheet on to be saved,
-  and the old one to Undo.
+- **Making a change.** The change that's asked for is the one that's carried out, and it leaves the
+  orders alone. It's dropped only if the check for other tabs brings in a different sheet or orders.
+  One that's refused, or that moves nothing, saves nothing and leaves Undo and Redo as they were. Any
+  other passes the changed sheet on to be saved, and the old one to Undo.
+- **Orders.** There are always 1 to 200, with different names, each of 1 to 24 cases. Saved orders
+  are checked for that as they're read. Text that's taken gives one order for each line that isn't
+  blank, in turn. Text that's refused leaves the orders, the sheet and Undo as they were.
+- **Apply and Start over.** In a tab that's up to date, Apply takes all of the text's orders and
+  leaves the sheet, and Start over gives the original sheet and leaves the orders.
 - **Saving.** No control saves without first passing the check for another tab's changes, and then
   adding, undoing or redoing a step of the history.
-- **Totes.** A tote holds each of its order's goods once, in the route's order, and nothing else.
-- **Distances.** A walk goes from the dock to each bay's fixed place and back, by aisles and cross
-  lanes. No way between two stops that keeps to those is shorter, and a tote's metres are the sum of
-  those ways.
-- **Crushing.** Stamps are worked out for both bays wherever a heavy good is above a fragile one in a
-  sample tote, and for no others. A tote's crushed figure counts each of those fragile goods once.
-- **Totals** add up the four totes' figures, and the total crushed is 0 just when nothing is.
+- **Totes.** Every case ordered lands in exactly one of its own order's totes, in the route's order,
+  and nothing else does. Only an order's last tote holds fewer than six, and none is empty or holds
+  more.
+- **Distances.** A walk goes from the dock to each ordered bay's fixed place, once, and back, by
+  aisles and cross lanes. No way between two stops that keeps to those is shorter, and an order's
+  metres are the sum of those ways.
+- **Crushing.** Two bays stamp each other just when one's heavy case lies above the other's fragile
+  case in some tote. An order's crushed figure, and a stamp's number, count each such fragile case
+  once. That the page works the stamps out from every order's totes is only tested.
+- **Totals** add up all the orders' figures, and the total crushed is 0 just when nothing is.
+- **The list's ranking** has every order once, most crushed first, and ties as entered.
 - **Suggestions.** The change that's offered leads to the sheet that it promises. That has a lower
   total crushed, or the same total and a shorter walk, and no single move or reversal does better.
   If any of them would help, one is offered.
 
 The proofs stop at the browser and at the facts of the warehouse. These are only tested:
 
-- Where the racks stand, what they hold and what's ordered.
+- Where the racks stand and what they hold.
+- What a line of text means, that good text is taken, and which line and reason a refusal gives.
 - Which place the pointer is over, which move a button or a key asks for, and that each control
   passes its change on. Up and Down are compared with cutting and pasting lines of shuffled sheets.
-- That the right sheet is written, that the page then shows it, that another tab's changes are
-  noticed, and which sheet Undo, Redo and Start over lead to. Long mixed sessions are compared with a
-  plain list of sheets.
+- That the right sheet and orders are written, that the page then shows them, that another tab's
+  changes and damaged saves are noticed, that Apply is one step, and where Undo and Redo lead. Long
+  mixed sessions are compared with a plain list of sheets and orders.
+- Speed. test/speed.py times the built page with 200 full orders. Where it was written, a move took
+  about 80 ms and Suggest about 200 ms. It hasn't been timed on a real phone.
 - The replay, the wording, and all that's drawn. The page tests read back the outline, the stamps,
   the stacks, the figures and the printout, on shuffled sheets too, and the drawn walk.
 
 Most claims are about calls that return. Restoring a sheet, applying a change, and working out the
 totals or a suggestion are also proved never to panic. The claims in planner.stet and app.stet, about
 making, saving and offering a change, rest on Stet's experimental model of a page, and assume that
-reading the current sheet, scoring it and applying the change return.
+reading the current sheet and orders, scoring them and applying the change return.
 
 ## What the owner has settled
 
@@ -92,7 +108,7 @@ reading the current sheet, scoring it and applying the change return.
 
 ## Where the brief was silent
 
-- Weight bears down through the stack, so a heavy good crushes every fragile one below it. A good
+- Weight bears down through the stack, so a heavy case crushes every fragile one below it. A case
   counts as crushed once, however much lands on it.
 - The picker stops only at an order's bays.
 - The line under the sheet gives the last move's own effect. It doesn't compare different orders.
@@ -120,12 +136,13 @@ It's all in site/src.
 | Part | Files |
 |-|-|
 | The warehouse | floor, goods |
-| The rules | sheet, walk, picking, advice |
+| The rules | sheet, order_book, walk, picking, advice |
 | From controls to moves, and their words | branches, changes |
-| Lemmas, and where a drop lands | proofs/sheet, proofs/changes |
+| Lemmas, and where a drop lands | proofs/sheet, proofs/changes, proofs/picking |
 | The state | planner, replay |
-| The views | app, outline, outline_rows, printout, move_bar, commands, orders, tote_art, goods_art, floor_plan |
+| The views | app, outline, outline_rows, printout, move_bar, commands, orders, order_list, order_editor, tote_art, goods_art, floor_plan |
 
-It uses Stet's look, tree_view with its movable, undo, menus, tooltips, shortcuts and icons. It
-leaves out sortable, which is for flat lists, and toasts, since the last change's effect should stay
-on the sheet to be read. Starting over can be undone, so there's no dialog.
+It uses Stet's look, tree_view with its movable, data_table, dialog, undo, menus, tooltips, shortcuts
+and icons. It leaves out sortable, which is for flat lists, and toasts, since the last change's effect
+should stay on the sheet to be read. It also leaves out code_view's CodeField, which keeps Tab until
+Escape is pressed. In a dialog that closes it, so the keys could never reach Apply.
