@@ -110,7 +110,7 @@ test "on a shuffled sheet, the totes, stamps and figures follow the lines as the
     }
 
     metres = picking.pick(sheet, order).metres()
-    expect tab.texts(css("[data-order='{order.name}'] dd b")) == ["{crushed}", "{metres} m"]
+    expect tab.texts(css("[aria-label='{order.name}'] dd b")) == ["{crushed}", "{metres} m"]
     total_crushed += crushed
     total_metres += metres
   }

@@ -94,7 +94,7 @@ pub fn totals(tab: BrowserTab) -> List<Text> { tab.texts(css(".totals dd")) }
 
 // The bays in an order's totes, with a bar between one tote and the next.
 pub fn stack(tab: BrowserTab, order: Str) -> Text {
-  totes = "[data-order='{order}'] .totes > svg"
+  totes = "[aria-label='{order}'] .totes > svg"
   List.filled_by(tab.count(css(totes)), i => layers(tab, "{totes}:nth-child({i + 1})")).join(" | ")
 }
 

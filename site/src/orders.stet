@@ -1,6 +1,5 @@
 // The orders, each with its totes, and their figures before and after the changes.
 import icons { Icon }
-import markup
 import ./order_editor { EditOrders }
 import ./order_list { OrderList }
 import ./picking
@@ -44,7 +43,7 @@ view OrderBox(name: Str, before: picking.Trolley, now: picking.Trolley) {
   live is_chosen = name == planner.chosen_name
   live totes = if @is_chosen { replay.totes } else { now.totes }
 
-  <article class="order" style.--totes="{now.totes.size}" data-order={markup.attribute_text(name)}>
+  <article class="order" style.--totes="{now.totes.size}" aria-label={name}>
     <h2>
       <button class="plain" aria-pressed={@is_chosen} on.click={planner.choose(name)}>
         <span>{name}</span><Icon name={icons.map_pin}/>

@@ -24,18 +24,18 @@ test "changes restack the totes, and each figure is compared with the original s
   reverse_aisle(tab, "b")
   expect stack(tab, "Corner shop") == "B4 B1 D3 F2 A1 A4"
     and stack(tab, "Mill bakery") == "C4 C3 C1 D4 E3 F1"
-  expect tab.texts(css("[data-order='Village hall'] .crushed text")) == ["E1 Light bulbs"]
-  expect tab.texts(css("[data-order='Corner shop'] dd")) == ["1 → 0 −1", "130 → 142 m +12"]
-  expect tab.texts(css("[data-order='Station café'] dd")) == ["3 → 3", "134 → 122 m −12"]
-  expect tab.texts(css("[data-order='Mill bakery'] dd")) == ["1 → 1", "106 → 124 m +18"]
-  expect tab.texts(css("[data-order='Village hall'] dd")) == ["2 → 1 −1", "124 → 124 m"]
+  expect tab.texts(css("[aria-label='Village hall'] .crushed text")) == ["E1 Light bulbs"]
+  expect tab.texts(css("[aria-label='Corner shop'] dd")) == ["1 → 0 −1", "130 → 142 m +12"]
+  expect tab.texts(css("[aria-label='Station café'] dd")) == ["3 → 3", "134 → 122 m −12"]
+  expect tab.texts(css("[aria-label='Mill bakery'] dd")) == ["1 → 1", "106 → 124 m +18"]
+  expect tab.texts(css("[aria-label='Village hall'] dd")) == ["2 → 1 −1", "124 → 124 m"]
   expect totals(tab) == ["7 → 5 −2", "494 → 512 m +18"]
 }
 
 test "a screen reader is told each tote's stack, and what's crushed in it" {
   tab = open_page()
   reverse_aisle(tab, "e")
-  expect tab.name_of(css("[data-order='Village hall'] svg[role=img]"))
+  expect tab.name_of(css("[aria-label='Village hall'] svg[role=img]"))
     == "From the bottom: Crisps (crushed), Bean tins, Detergent, Sponges, Light bulbs, Tea bags"
 }
 

@@ -12,7 +12,7 @@ fn start_walking() -> BrowserTab {
 
 test "the crackers are whole until the tins arrive" {
   tab = start_walking()
-  crushed = css("[data-order='Corner shop'] .crushed text")
+  crushed = css("[aria-label='Corner shop'] .crushed text")
   expect stack(tab, "Corner shop") == ""
 
   // At 14 m a second, A4 is reached after 1.2 s, and B1 after 2.6 s.
