@@ -14,12 +14,29 @@ server, and keeps the sheet and the orders in the browser's storage.
     stet test --scripts # the page tests need Chromium, and test/speed.py needs Python too
     stet prove
 
+## A question for the owner
+
+**Should the bays that she leaves out of a sheet's text follow their aisle?** The ticket has them stay
+in their zones, after those named and in their present order. That can split an aisle, which the brief
+says is refused. So for now just those texts are refused, with the aisle to name in full. On the
+original sheet, `Green: C4` is taken, but these aren't:
+
+| Text | What it would give |
+|-|-|
+| `Blue: F4` | F4 in Blue, and the rest of F in Amber |
+| `Blue: A1 B1` | B1 between A1 and A2 |
+| `Green: D4` | All of C between D4 and D1 |
+
+They could be taken if the rest of an aisle came straight after its named bays, but that would move
+bays that she was told would stay. `Blue: A1 B1 A2` would have to be refused either way.
+
 ## Using it
 
 - **Drag** a zone, an aisle or a bay, or select it and press **Up** or **Down**. Alt, Shift and an
   arrow move it among its siblings. A finger rests on a line to lift it.
 - **Reverse** has an aisle picked from its far end, and **To zone** shifts it into another zone.
 - **Edit orders** opens them as text. Escape is the same as Cancel.
+- **Sheet as text** does the same for the sheet, to copy it out or to paste one in.
 - **Choose an order** to see its walk on the floor plan, and **Walk it** to watch its totes fill. In
   the list, the arrow keys choose.
 - **Suggest** offers the single move that saves the most cases, and then the most metres.
@@ -104,6 +121,17 @@ reading the current sheet and orders, scoring them and applying the change retur
 - **Start over doesn't ask,** and resets only the sheet.
 - **Ordinary browser storage will do.** It can lose the last minute if the browser is killed, or one
   of two saves that tabs make at the same instant.
+- **A sheet's text** has a line for each zone, as in `Blue: A1 A2 A3 A4`, with its bays as they're
+  picked, whatever is folded. Capitals, commas, spaces and blank lines are read as in orders. It gives
+  exactly that sheet, whichever sheet it's applied to.
+- **What she names comes first,** in her order and under the zones that she gives. Zones that she
+  leaves out follow, and bays that she leaves out stay in their zones, after any named there. Both
+  keep their present order.
+- **Applying a different sheet** is one step of Undo, is saved, and shows its effect as a move does.
+  The same sheet is no step. Text that can't be used is refused as bad orders are.
+- **A refused line** is brought into view and marked, in both editors.
+- **An order's totes are numbered** as they're filled, if there are several.
+- **Long stamps shrink** only on a narrow sheet.
 - **With 200 full orders,** a move shows within a quarter of a second, and Suggest within two seconds.
 
 ## Where the brief was silent
