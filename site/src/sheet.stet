@@ -109,6 +109,11 @@ pub fn Sheet.original() -> Sheet {
 pub fn Sheet.aisles_in(self, zone: Zone) -> [Aisle] { @zone_aisles[Int(zone)] }
 pub fn Sheet.bays_in(self, aisle: Aisle) -> [Bay] { @aisle_bays[Int(aisle)] }
 
+// A zone's bays, as they're picked.
+pub fn Sheet.bays_under(self, zone: Zone) -> List<Bay> {
+  @aisles_in(zone).flat_map(aisle => @bays_in(aisle))
+}
+
 pub fn Sheet.zone_of(self, aisle: Aisle) -> Zone {
   claim every zone: Zone { @aisles_in(zone).count_of(aisle) == once_if(zone == result) }
 
