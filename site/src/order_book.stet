@@ -81,7 +81,7 @@ spec fn are_read_from(orders: [Order], lines: [Str]) -> Bool {
     and every i in 0..lines.size { parse_line(lines[i]) returns order and orders[i] == order }
 }
 
-fn is_blank(line: Str) -> Bool { unicode.trim(line).is_empty() }
+pub fn is_blank(line: Str) -> Bool { unicode.trim(line).is_empty() }
 
 fn parse_next(earlier: [Order], line: Str) -> Order {
   if earlier.size >= max_orders { fail Fault.too_many_orders }
@@ -145,10 +145,14 @@ fn explain_fault(fault: Fault) -> Text {
     :no_name => "There’s no name before the colon."
     :long_name => "The name has more than {max_name_length} characters."
     :repeated_name(name) => "There’s already an order named “{name}”."
-    :unknown_bay(word) => "“{word}” isn’t a bay. The aisles are A to F, and their bays 1 to 4."
+    :unknown_bay(word) => explain_unknown_bay(word)
     :bad_count(word) => "“{word}” needs a whole number after the x, from 1 up."
     :no_cases => "There are no bays after the colon."
     :too_many_cases => "The order has more than {max_cases} cases."
     :too_many_orders => "There are more than {max_orders} orders."
   }
+}
+
+pub fn explain_unknown_bay(word: Str) -> Text {
+  "“{word}” isn’t a bay. The aisles are A to F, and their bays 1 to 4."
 }

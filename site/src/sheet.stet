@@ -6,10 +6,10 @@ import ./floor { Aisle, Bay }
 part proofs/sheet
 
 // A zone is only a heading on the sheet, and any aisle can be put under it.
-pub table Zone | title: Str {
-  blue         | "Blue zone"
-  green        | "Green zone"
-  amber        | "Amber zone"
+pub table Zone | title: Str | word: Str {
+  blue         | "Blue zone" | "Blue"
+  green        | "Green zone" | "Green"
+  amber        | "Amber zone" | "Amber"
 }
 
 pub type Branch = zone(Zone) | aisle(Aisle) | bay(Bay)

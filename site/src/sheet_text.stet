@@ -1,0 +1,108 @@
+// A sheet's text, which has a line for each zone, as in "Blue: A1 A2 A3 A4".
+import unicode
+import ./floor { Aisle, Bay, bays_per_aisle }
+import ./listing { Line }
+import ./order_book { explain_unknown_bay, is_blank }
+import ./sheet { Sheet, Zone }
+
+pub type Fault =
+  | no_colon
+  | no_zone
+  | unknown_zone(Text)
+  | repeated_zone(Zone)
+  | unknown_bay(Text)
+  | repeated_bay(Bay)
+  | split_aisle(Aisle)
+
+pub type BadSheet = empty | line(number: Int, fault: Fault)
+
+pub fn write(sheet: Sheet) -> Text {
+  listing.lines_of(sheet).map(line => write_line(line)).join("\n")
+}
+
+fn write_line(line: Line) -> Text {
+  "{line.zone.word}:{line.bays.map(bay => " {bay.code()}").join("")}"
+}
+
+// Returns the sheet rearranged to follow the text, or fails with BadSheet.
+pub fn applied(sheet: Sheet, text: Str) -> Sheet {
+  var given = List<Line>(), numbers = List<Int>()
+  for index, line in text.lines() {
+    if is_blank(line) { continue }
+    next = parse_next(sheet, given, line) catch fault { fail BadSheet.line(index + 1, fault) }
+    given.push(next)
+    numbers.push(index + 1)
+  }
+
+  if given.is_empty() { fail BadSheet.empty }
+  if listing.arranged(sheet, given) is some(after) { return after }
+
+  // All that's left to go wrong is an aisle that no line names, coming between another's bays.
+  for at, line in listing.completed(sheet, given) {
+    if first_split(line.bays) is some(aisle) {
+      fail BadSheet.line(numbers[at], :split_aisle(aisle))
+    }
+  }
+
+  panic("whole aisles always make a sheet")
+}
+
+// Refuses a line if no later one could make it good.
+fn parse_next(sheet: Sheet, earlier: [Line], text: Str) -> Line {
+  line = parse_line(text)
+  if earlier.any(other => other.zone == line.zone) { fail Fault.repeated_zone(line.zone) }
+  for at, bay in line.bays {
+    is_repeated = line.bays[..at].has(bay) or earlier.any(other => other.bays.has(bay))
+    if is_repeated { fail Fault.repeated_bay(bay) }
+  }
+
+  rest_of_aisles = sheet.bays_under(line.zone).filter(bay => {
+    not line.bays.has(bay) and line.bays.any(named => named.aisle == bay.aisle)
+  })
+
+  if first_split(line.bays + rest_of_aisles) is some(aisle) { fail Fault.split_aisle(aisle) }
+  line
+}
+
+fn parse_line(text: Str) -> Line {
+  (before, some(words)) = text.cut(':') else fail Fault.no_colon
+  name = unicode.trim(before)
+  if name.is_empty() { fail Fault.no_zone }
+  zone = Zone.from_name(name.lower_ascii()) else fail Fault.unknown_zone(name)
+  bays = unicode.words(words.replace(",", " ")).map(word => {
+    Bay.from_name(word.lower_ascii()) else fail Fault.unknown_bay(word)
+  })
+
+  Line { zone, bays }
+}
+
+// The first aisle whose bays aren't all there, side by side. No bay may be listed twice.
+fn first_split(bays: [Bay]) -> Aisle? {
+  for run in bays.chunks(bays_per_aisle) {
+    aisle = run[0].aisle
+    if run.count(bay => bay.aisle == aisle) < bays_per_aisle { return aisle }
+  }
+
+  none
+}
+
+pub fn explain(bad: BadSheet) -> Text {
+  match bad {
+    :empty => "There are no zones. Enter at least one."
+    :line(number, fault) => "Line {number}: {explain_fault(fault)}"
+  }
+}
+
+fn explain_fault(fault: Fault) -> Text {
+  match fault {
+    :no_colon => "There’s no colon. Write a zone, a colon, and then the bays."
+    :no_zone => "There’s no zone before the colon."
+    :unknown_zone(name) => "“{name}” isn’t a zone. The zones are Blue, Green and Amber."
+    :repeated_zone(zone) => "{zone.title} is given twice."
+    :unknown_bay(word) => explain_unknown_bay(word)
+    :repeated_bay(bay) => "Bay {bay.code()} is named twice."
+    :split_aisle(aisle) => {
+      "That would split aisle {aisle.letter}. Name all four of its bays together, on one line."
+    }
+  }
+}

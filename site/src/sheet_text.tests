@@ -1,0 +1,111 @@
+import random
+import ./helpers { random_sheet }
+
+// What the text makes of the original sheet. A slash stands for a line break.
+fn outcome(text: Str) -> Text {
+  after = applied(Sheet.original(), text.replace("/", "\n")) catch bad { return explain(bad) }
+  write(after).replace("\n", "/")
+}
+
+test outcome {
+  "Blue:"                       => "Blue: A1 A2 A3 A4 B1 B2 B3 B4/Green: C1 C2 C3 C4 D1 D2 D3 D4/Amber: E1 E2 E3 E4 F1 F2 F3 F4"
+  "Green: C4"                   => "Green: C4 C1 C2 C3 D1 D2 D3 D4/Blue: A1 A2 A3 A4 B1 B2 B3 B4/Amber: E1 E2 E3 E4 F1 F2 F3 F4"
+  "Blue: B2/Amber: A1 A2 A3 A4" => "Blue: B2 B1 B3 B4/Amber: A1 A2 A3 A4 E1 E2 E3 E4 F1 F2 F3 F4/Green: C1 C2 C3 C4 D1 D2 D3 D4"
+  "\u{feff} \u{a0}aMBER\t:c4,,C3\u{a0}c2\tC1 ,d1 D2 D3 D4,\r/ \u{a0}\r/" => "Amber: C4 C3 C2 C1 D1 D2 D3 D4 E1 E2 E3 E4 F1 F2 F3 F4/Blue: A1 A2 A3 A4 B1 B2 B3 B4/Green:"
+  ""                            => "There are no zones. Enter at least one."
+  " //"                         => "There are no zones. Enter at least one."
+  "Blue: A1//Green: G1"         => "Line 3: “G1” isn’t a bay. The aisles are A to F, and their bays 1 to 4."
+  "Blue: A1x2"                  => "Line 1: “A1x2” isn’t a bay. The aisles are A to F, and their bays 1 to 4."
+  "Blue:/blue:"                 => "Line 2: Blue zone is given twice."
+  "Red: A1"                     => "Line 1: “Red” isn’t a zone. The zones are Blue, Green and Amber."
+  ": A1"                        => "Line 1: There’s no zone before the colon."
+  "A1 A2"                       => "Line 1: There’s no colon. Write a zone, a colon, and then the bays."
+  "Blue: A1 A2 a1"              => "Line 1: Bay A1 is named twice."
+  "Blue: A1/Green: A1"          => "Line 2: Bay A1 is named twice."
+  "Blue: F4"                    => "Line 1: That would split aisle F. Name all four of its bays together, on one line."
+}
+
+test "a split aisle is named, at the line that splits it" {
+  (text, number, aisle) = each(
+    ("Blue: A1 B1 A2", 1, Aisle.a),
+    ("Blue: A1 B1", 1, Aisle.a),
+    ("Blue: A1 A2 A3 A4 C1\nRed:", 1, Aisle.c),
+    ("Blue: A1 A2\nGreen: A3 A4", 2, Aisle.a),
+    ("\nBlue: A1\n\nGreen: D4\nAmber: F1", 4, Aisle.d),
+  )
+  expect applied(Sheet.original(), text) fails bad and bad == :line(number, :split_aisle(aisle))
+}
+
+test "a line isn't blamed for a typing slip in the one that would make it good" {
+  expect outcome("Blue: B2/Amber: A1 A2 A3 A5").starts_with("Line 2: “A5”")
+}
+
+test "a sheet's own text gives that sheet, whichever it's applied to" (seed: u64, other: u64) {
+  sheet = random_sheet(seed)
+  expect applied(random_sheet(other), write(sheet)) == sheet
+}
+
+// The ticket's rule, done on paper: the text that's wanted, or none if it isn't any sheet's.
+fn wanted_text(sheet: Sheet, given: [Line]) -> Text? {
+  var zones = given.map(line => line.zone), lines = List<Text>(), aisles = List<Aisle>()
+  for zone in sheet.zones {
+    if not zones.has(zone) { zones.push(zone) }
+  }
+
+  for zone in zones {
+    var bays = given.filter(line => line.zone == zone).flat_map(line => line.bays)
+    for bay in sheet.route() {
+      is_named = given.any(line => line.bays.has(bay))
+      if not is_named and sheet.zone_of(bay.aisle) == zone { bays.push(bay) }
+    }
+
+    for at, bay in bays {
+      if at == 0 or bays[at - 1].aisle != bay.aisle { aisles.push(bay.aisle) }
+    }
+
+    lines.push((["{zone.title.cut(' ').0}:"] + bays.map(bay => bay.code())).join(" "))
+  }
+
+  if aisles.size == Aisle.all.size { lines.join("\n") } else { none }
+}
+
+// Some of another sheet's lines, cut short, and now and then with two bays swapped.
+fn random_lines(seed: u64) -> List<Line> {
+  var dice = random.new(seed)
+  var lines = listing.lines_of(random_sheet(seed))
+  lines.truncate(1 + dice.below(3))
+  for edit line in lines {
+    size = line.bays.size
+    if size > 0 and dice.below(4) == 0 { line.bays.swap(dice.below(size), dice.below(size)) }
+    line.bays.truncate(dice.below(size + 1))
+    if dice.below(2) == 0 { line.bays.truncate(line.bays.size / 4 * 4) }
+  }
+
+  lines
+}
+
+test "text is followed to the letter, and is refused only if that would split an aisle" {
+  var refused = 0, taken_with_part_of_an_aisle = 0
+  for seed in 0..1000 {
+    (sheet, given) = (random_sheet(u64(seed) + 1000), random_lines(u64(seed)))
+    text = given.map(line => write_line(line)).join("\n")
+    wanted = wanted_text(sheet, given) else {
+      expect applied(sheet, text) fails BadSheet.line(_, :split_aisle(_))
+      refused += 1
+      continue
+    }
+
+    after = applied(sheet, text)
+    expect write(after) == wanted
+    named = given.flat_map(line => line.bays)
+    expect after.route().filter(bay => named.has(bay)) == named
+    expect given.all(line => line.bays.all(bay => after.zone_of(bay.aisle) == line.zone))
+    if named.size % 4 != 0 { taken_with_part_of_an_aisle += 1 }
+  }
+
+  expect refused > 100 and taken_with_part_of_an_aisle > 20
+}
+
+test "any lines are taken or refused, without a panic" (seed: u64, given: List<Line>) {
+  _ = applied(random_sheet(seed), given.map(line => write_line(line)).join("\n")) catch _ { return }
+}
