@@ -76,6 +76,15 @@ pub fn apply_orders(tab: BrowserTab, text: Str) {
   tab.click("Apply")
 }
 
+pub const sheet_field = "Zones, one to a line"
+
+pub fn apply_sheet(tab: BrowserTab, text: Str) {
+  tab.click("Sheet as text")
+  tab.press("ctrl+a")
+  tab.paste(sheet_field, text)
+  tab.click("Apply")
+}
+
 pub fn box_names(tab: BrowserTab) -> Text { tab.texts(css(".order h2")).join(", ") }
 
 // Folds about half of the aisles, and then about half of the zones.

@@ -1,6 +1,6 @@
 // The orders, each with its totes, and their figures before and after the changes.
 import icons { Icon }
-import ./order_editor { EditOrders }
+import ./editor { EditOrders }
 import ./order_list { OrderList }
 import ./picking
 import ./planner

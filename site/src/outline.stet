@@ -7,6 +7,7 @@ import extra/viewers/trees
 import ./branches
 import ./changes
 import ./commands { CommandButtons, IconButton }
+import ./editor { EditSheet }
 import ./floor { Aisle }
 import ./move_bar { MoveBar }
 import ./outline_rows { BranchText }
@@ -74,6 +75,7 @@ pub view Outline() {
   <section class="route-sheet" aria-labelledby="sheet-title">
     <header>
       <h2 id="sheet-title">"Route sheet"</h2>
+      <EditSheet/>
       <IconButton
         label={if @shows_bays { "Fold the bays away" } else { "Show all the bays" }}
         on.click={toggle_bays()}

@@ -7,6 +7,7 @@ import ./floor { Bay }
 import ./order_book { OrderBook }
 import ./picking
 import ./sheet { Branch, Saved, Sheet, read_saved }
+import ./sheet_text
 
 // What came of the last thing that was tried. Every change replaces it, so an `offer` can't go
 // stale.
@@ -170,6 +171,14 @@ pub fn apply_orders(text: Str) -> Bool {
   entered = order_book.parse(text)
   if not was_up_to_date() { return false }
   step_to(Plan { ..@plan, book: entered }, "Changed the orders")
+  true
+}
+
+// Fails with BadSheet, or returns false if the press was dropped, as `apply_orders` does.
+pub fn apply_sheet(text: Str) -> Bool {
+  after = sheet_text.applied(@current, text)
+  if not was_up_to_date() { return false }
+  step_to(Plan { ..@plan, sheet: after.saved() }, "Changed the sheet")
   true
 }
 

@@ -1,4 +1,4 @@
-:global(dialog.order-editor) {
+:global(dialog.editor) {
   width: min(52rem, 100vw - 1rem);
   max-width: none;
   background: var(--paper);
@@ -36,3 +36,13 @@ textarea { max-width: none; max-height: none; border: 0; outline: 0; box-shadow:
 [role=alert] { color: var(--stamp-red); font-weight: 600; overflow-wrap: anywhere }
 .stamp { display: inline-block }
 .samples { margin-inline-end: auto }
+
+/* A phone's clipboard only has room for the icon. */
+@media (max-width: 30rem) {
+  .edit-sheet { aspect-ratio: 1; padding: 0 }
+  .edit-sheet span { display: none }
+}
+
+@media print {
+  :global(dialog.editor) { display: none }
+}

@@ -1,6 +1,7 @@
 import test_tabs { BrowserTab, css }
 import ./helpers {
-  aisle_order, apply_orders, box_names, line, notice, open_page, orders_field, totals,
+  aisle_order, apply_orders, apply_sheet, box_names, line, line_text, notice, open_page,
+  orders_field, reverse_aisle, sheet_field, totals,
 }
 
 with test_tabs
@@ -120,4 +121,121 @@ test "her own orders aren't promised a shorter walk" {
   apply_orders(tab, "Inn: F1")
   expect tab.texts(css(".goal"))
     == ["Nothing crushed Now, can you also make the walk shorter than it was?"]
+}
+
+const original_text = """
+  Blue: A1 A2 A3 A4 B1 B2 B3 B4
+  Green: C1 C2 C3 C4 D1 D2 D3 D4
+  Amber: E1 E2 E3 E4 F1 F2 F3 F4
+  """
+
+fn text_of_sheet(tab: BrowserTab) -> Text {
+  tab.click("Sheet as text")
+  text = tab.value(sheet_field)
+  tab.click("Cancel")
+  text
+}
+
+test "a folded sheet opens with all its bays, and applying it untouched is no step" {
+  tab = open_page()
+  for button in ["Fold the bays away", "Sheet as text"] { tab.click(button) }
+  expect tab.value(sheet_field) == original_text and not tab.is_visible("Use the samples")
+  tab.click("Apply")
+  expect not tab.is_visible("Apply") and tab.is_disabled("Undo")
+}
+
+test "a pasted sheet shows its effect, is one step of Undo, and outlasts a reload" {
+  tab = open_page()
+  tab.click("Suggest")
+  expect tab.is_visible("Do it")
+  apply_sheet(
+    tab,
+    "amber: b1,b2,b3,b4, F1 F2 F3 F4 e4 e3 e2 e1\n\nBlue:\nGREEN : D4 D3 D2 D1 C4 C3 C2 C1 A4 A3 A2 A1",
+  )
+  expect aisle_order(tab) == "Amber BFE Blue Green DCA"
+  expect totals(tab) == ["7 → 0 −7", "494 → 476 m −18"] and not tab.is_visible("Do it")
+  expect notice(tab) == "Changed the sheet. 7 fewer crushed, 18 m shorter."
+  tab.click("Undo")
+  expect text_of_sheet(tab) == original_text and tab.is_disabled("Undo")
+  tab.click("Redo")
+  tab.reload()
+  expect text_of_sheet(tab) == """
+    Amber: B1 B2 B3 B4 F1 F2 F3 F4 E4 E3 E2 E1
+    Blue:
+    Green: D4 D3 D2 D1 C4 C3 C2 C1 A4 A3 A2 A1
+    """
+}
+
+test "naming one aisle brings it to the top of its new zone" {
+  tab = open_page()
+  apply_sheet(tab, "Blue: F4 F3 F2 F1")
+  expect aisle_order(tab) == "Blue FAB Green CD Amber E"
+  expect line_text(tab, "f") == "1.1 Aisle F · Drinks from the far end"
+  expect totals(tab) == ["7 → 4 −3", "494 → 644 m +150"]
+}
+
+test "naming one bay brings it and its zone to the top" {
+  tab = open_page()
+  apply_sheet(tab, "Green: C4")
+  expect text_of_sheet(tab) == """
+    Green: C4 C1 C2 C3 D1 D2 D3 D4
+    Blue: A1 A2 A3 A4 B1 B2 B3 B4
+    Amber: E1 E2 E3 E4 F1 F2 F3 F4
+    """
+  expect totals(tab) == ["7 → 7", "494 → 590 m +96"]
+  expect line_text(tab, "c1") == "1.1.2 C1 Meringues fragile Crushed by D4"
+  expect line_text(tab, "c4") == "1.1.1 C4 Flour heavy"
+}
+
+test "a sheet's text leaves her orders, and the order of the bays that it doesn't name" {
+  tab = open_page()
+  apply_orders(tab, "Deli: A1x2 B1x2\nKiosk: A1 F2")
+  reverse_aisle(tab, "a")
+  apply_sheet(tab, "Blue: B1 B2 B3 B4")
+  expect text_of_sheet(tab).lines()[0] == "Blue: B1 B2 B3 B4 A4 A3 A2 A1"
+  expect box_names(tab) == "Deli, Kiosk" and totals(tab) == ["3 → 1 −2", "118 → 118 m"]
+}
+
+test "a refused sheet keeps her text, the sheet, Undo and Redo" {
+  set_time_limit(120s)
+  tab = open_page()
+  for button in ["Down", "Undo", "Sheet as text"] { tab.click(button) }
+  for (text, start) in [
+    ("Blue: A1\n\nGreen: G1", "Line 3: “G1”"),
+    ("Blue:\nblue:", "Line 2: Blue zone is given twice"),
+    ("Red: A1", "Line 1: “Red”"),
+    ("A1 A2", "Line 1: There’s no colon"),
+    ("Blue: A1x2", "Line 1: “A1x2”"),
+    ("Amber:\nBlue: F4", "Line 2: That would split aisle F"),
+    ("", "There are no zones"),
+  ] {
+    tab.type(sheet_field, text)
+    tab.click("Apply")
+    expect problem(tab).starts_with("Refused {start}") and tab.value(sheet_field) == text
+  }
+
+  tab.click("Cancel")
+  expect text_of_sheet(tab) == original_text
+  expect tab.is_disabled("Undo") and tab.is_enabled("Redo")
+}
+
+test "the same sheet, respelled or cut short, leaves a suggestion and Redo" {
+  tab = open_page()
+  for button in ["Down", "Undo", "Suggest"] { tab.click(button) }
+  apply_sheet(tab, "blue: a1, a2")
+  expect tab.is_visible("Do it") and tab.is_enabled("Redo") and tab.is_disabled("Undo")
+}
+
+test "a sheet can be dropped, entered and undone by the keys alone" {
+  tab = open_page()
+  tab.press_in("Sheet as text", "enter")
+  tab.type(sheet_field, "Green:")
+  tab.press("escape")
+  tab.press("enter")
+  expect tab.is_focused(sheet_field) and tab.value(sheet_field) == original_text
+  tab.type(sheet_field, "Amber:")
+  for key in ["tab", "tab", "enter"] { tab.press(key) }
+  expect aisle_order(tab) == "Amber EF Blue AB Green CD" and tab.is_focused("Sheet as text")
+  tab.press("ctrl+z")
+  expect aisle_order(tab) == "Blue AB Green CD Amber EF"
 }
