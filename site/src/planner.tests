@@ -5,7 +5,7 @@ import ./branches
 import ./floor { Aisle, Bay }
 import ./helpers {
   aisle_order, box_names, first_bays, line, notice, open_page, orders_field, random_sheet,
-  reverse_aisle, totals,
+  reverse_aisle, sheet_field, totals,
 }
 import ./order_book { samples }
 import ./sheet { Saved, Zone }
@@ -216,6 +216,32 @@ test "Apply in a tab that's behind says so, and keeps her text for a second pres
   expect stored_sheet(tab) == sheet and stored_book(tab) == orders
 }
 
+test "a sheet's text in a tab that's behind waits for a second press, and builds on their work" {
+  set_time_limit(120s)
+  (sheet, orders, warning) = each(
+    (random_sheet(2), samples, "The sheet was changed in another tab. Press Apply"),
+    (
+      Sheet.original(),
+      order_book.parse("Inn: F1"),
+      "The orders were changed in another tab. Press Apply",
+    ),
+  )
+  text = "Amber: A4 A3 A2 A1"
+  tab = open_page()
+  tab.click("Sheet as text")
+  tab.type(sheet_field, text)
+  is_heard = each(true, false)
+  tab.store(:local, "sheet", json.encode(sheet.saved()), is_heard: is_heard)
+  tab.store(:local, "orders", json.encode(orders), is_heard: is_heard)
+  if is_heard { wait(1s) } else { tab.click("Apply") }
+  expect stored_sheet(tab) == sheet and tab.value(sheet_field) == text
+  expect tab.has_text(css("#editor-problem"), warning)
+  tab.click("Apply")
+  expect stored_sheet(tab) == sheet_text.applied(sheet, text) and stored_book(tab) == orders
+  tab.click("Undo")
+  expect stored_sheet(tab) == sheet and tab.is_disabled("Undo")
+}
+
 test "damaged orders are set aside, and don't cost a good sheet" {
   set_time_limit(120s)
   tab = open_page()
@@ -250,6 +276,7 @@ test "a damaged sheet doesn't cost good orders" {
 type Step =
   | reverse(Aisle)
   | apply(Text)
+  | paste(Sheet)
   | down(Branch)
   | leave_aisle(Bay)
   | undo
@@ -260,6 +287,7 @@ fn take_step(tab: BrowserTab, step: Step) {
   match step {
     :reverse(aisle) => reverse_aisle(tab, aisle.name)
     :apply(text) => helpers.apply_orders(tab, text)
+    :paste(sheet) => helpers.apply_sheet(tab, sheet_text.write(sheet))
     :down(branch) => {
       tab.click(line(branches.id_of(branch)))
       if tab.is_enabled("Down") { tab.click("Down") }
@@ -288,6 +316,7 @@ fn check_history(steps: [Step]) {
     (sheet, orders) = (stored_sheet(tab), stored_book(tab))
     stored = (sheet, orders)
     if step is :apply(text) { expect stored == (versions[at].0, order_book.parse(text)) }
+    if step is :paste(pasted) { expect sheet == pasted }
     if step is not (:apply(_) | :undo | :redo) { expect orders == versions[at].1 }
     match step {
       :undo => at = max(at - 1, 0)
@@ -312,6 +341,28 @@ test "a change or a fresh start after Undo drops what could be redone" {
   set_time_limit(120s)
   next = each(Step.reverse(:c), Step.start_over)
   check_history([:reverse(:a), :reverse(:b), :undo, next, :redo, :undo, :undo, :redo, :redo])
+}
+
+test "pasted sheets take their turns in Undo with moves and orders" {
+  set_time_limit(120s)
+  (monday, tuesday) = (Step.paste(random_sheet(1)), Step.paste(random_sheet(2)))
+  check_history([
+    monday,
+    monday,
+    :apply("Inn: F1"),
+    tuesday,
+    :reverse(:a),
+    :undo,
+    tuesday,
+    :redo,
+    :undo,
+    :undo,
+    :undo,
+    tuesday,
+    :redo,
+    :undo,
+    :undo,
+  ])
 }
 
 // The outline needs Chromium, where a few long sessions cost far less than many short ones.
