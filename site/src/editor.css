@@ -10,6 +10,7 @@ code { white-space: nowrap }
 
 /* The text grows to its full size, and scrolls in this box along with its line numbers. */
 .numbered {
+  --bad-line-top: calc(0.5rem + (var(--bad-line) - 1) * 1.5rem);
   display: grid;
   grid-template: minmax(max-content, 1fr) / auto minmax(max-content, 1fr);
   height: min(20rem, 40dvh);
@@ -32,6 +33,21 @@ code { white-space: nowrap }
 }
 
 textarea { max-width: none; max-height: none; border: 0; outline: 0; box-shadow: none; resize: none }
+
+/* A refused line has its number covered by a red one, and a band behind its text. */
+mark {
+  position: absolute;
+  inset: var(--bad-line-top) 0 auto;
+  padding: 0 0.5rem;
+  scroll-margin-block: 3rem;
+  border-radius: 0;
+  background: var(--stamp-red);
+  color: white;
+}
+
+textarea[aria-invalid=true] {
+  background: linear-gradient(#fbd9d4, #fbd9d4) 0 var(--bad-line-top) / 100% 1.5rem no-repeat white;
+}
 
 [role=alert] { color: var(--stamp-red); font-weight: 600; overflow-wrap: anywhere }
 .stamp { display: inline-block }

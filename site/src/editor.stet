@@ -34,27 +34,39 @@ view Editor(subject: Subject, on.close) {
   }
 
   var problem = ""
+  var bad_line: Int? = none
   live line_count = @text.bytes.count(byte => byte == '\n') + 1
 
   fn apply() {
     was_applied = match subject {
       :orders => planner.apply_orders(@text) catch bad {
-        @problem = order_book.explain(bad)
+        refuse(order_book.explain(bad), if bad is :line(number, _) { number } else { none })
         return
       }
       :sheet => planner.apply_sheet(@text) catch bad {
-        @problem = sheet_text.explain(bad)
+        refuse(sheet_text.explain(bad), if bad is :line(number, _) { number } else { none })
         return
       }
     }
 
     @problem = ""
+    @bad_line = none
     if was_applied { on.close() }
+  }
+
+  fn refuse(problem: Str, line: Int?) {
+    @problem = problem
+    @bad_line = line
+
+    // The line numbers stay in view sideways, so showing one wouldn't show the start of its line.
+    Window.scroll("editor-lines", 0, 0)
+    if line is not none { Window.scroll_into_view("bad-line") }
   }
 
   fn use_samples() {
     @text = order_book.write(order_book.samples)
     @problem = ""
+    @bad_line = none
   }
 
   // A plain Dialog would close at a stray click outside it, and lose what she's typed.
@@ -63,18 +75,22 @@ view Editor(subject: Subject, on.close) {
       <h2 id="editor-title">{subject.title}</h2>
       <p id="editor-hint"><Hint subject={subject}/></p>
       // A CodeField has line numbers, but takes Tab to indent, so the keys couldn't reach Apply.
-      <div class="numbered">
+      <div id="editor-lines" class="numbered" style.--bad-line="{@bad_line else 0}">
         <div class="numbers" aria-hidden="true">
           {List.filled_by(@line_count, i => "{i + 1}").join("\n")}
+          if @bad_line is some(number) { <mark id="bad-line">"{number}"</mark> }
         </div>
         <textarea
           aria-label={subject.label}
           aria-describedby="editor-hint editor-problem"
+          aria-invalid={@bad_line is not none}
           autofocus
           spellcheck="false"
           wrap="off"
           rows={@line_count + 1}
           value={edit @text}
+          // Her typing may move the line.
+          on.input={@bad_line = none}
         ></textarea>
       </div>
       <div id="editor-problem" role="alert">

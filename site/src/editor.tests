@@ -239,3 +239,51 @@ test "a sheet can be dropped, entered and undone by the keys alone" {
   tab.press("ctrl+z")
   expect aisle_order(tab) == "Blue AB Green CD Amber EF"
 }
+
+// The line that's marked, going by where the mark is drawn. It has to be in view, from its start.
+fn marked_line(tab: BrowserTab) -> Int {
+  (mark, frame) = (tab.bounding_box(css("mark")), tab.bounding_box(css(".numbered")))
+  field = tab.bounding_box(css("textarea"))
+  expect frame.y <= mark.y and mark.y + mark.height <= frame.y + frame.height
+  expect frame.x <= field.x
+  dialog = tab.bounding_box(css("dialog"))
+  expect dialog.y <= mark.y and mark.y + mark.height <= dialog.y + dialog.height
+  number = ((mark.y - field.y) / mark.height).floor().to_int_clamped(0, 999) + 1
+  expect tab.texts(css("mark")) == ["{number}"]
+  number
+}
+
+test "a refused line is brought into view and marked, in both editors and on a phone" {
+  set_time_limit(120s)
+  (button, field, text) = each(
+    ("Edit orders", orders_field, "{helpers.full_orders(80)}\nOops: G1"),
+    ("Sheet as text", sheet_field, "{original_text}{"\n".repeat(78)}Oops: G1{"\n".repeat(50)}"),
+  )
+  tab = open_page()
+  tab.click(button)
+  tab.press("ctrl+a")
+  tab.paste(field, text)
+  for (width, height) in [(1400, 900), (340, 640), (740, 340)] {
+    tab.resize(width, height)
+    for distance in [-9999.0, 9999.0] {
+      tab.scroll_by(css(".numbered"), 9999.0, distance)
+      tab.click("Apply")
+      expect problem(tab).starts_with("Refused Line 81:") and marked_line(tab) == 81
+    }
+  }
+}
+
+test "the mark goes when her text changes, and follows the next refusal" {
+  tab = open_page()
+  apply_orders(tab, "Deli: A1\nInn")
+  expect marked_line(tab) == 2
+  tab.type(orders_field, "\nDeli: A1\nInn")
+  expect tab.count(css("mark")) == 0
+  tab.click("Apply")
+  expect marked_line(tab) == 3
+  tab.click("Use the samples")
+  expect tab.count(css("mark")) == 0
+  tab.type(orders_field, "")
+  tab.click("Apply")
+  expect problem(tab).starts_with("Refused") and tab.count(css("mark")) == 0
+}
