@@ -50,7 +50,9 @@ view OrderBox(name: Str, before: picking.Trolley, now: picking.Trolley) {
       </button>
     </h2>
     <div class="totes">
-      for i, tote in @totes key i { <ToteDrawing tote={tote}/> }
+      for i, tote in @totes key i {
+        <ToteDrawing tote={tote} number={if @totes.size > 1 { i + 1 } else { none }}/>
+      }
     </div>
     <Figures before={before.score()} now={now.score()}/>
   </article>

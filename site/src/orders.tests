@@ -52,6 +52,18 @@ test "an order's box has all its totes, which share one walk" {
   expect tab.count(css(".totes > :last-child .crushed")) == 2
 }
 
+test "an order's totes are numbered as they're filled, unless there's only one" {
+  tab = open_page()
+  apply_orders(tab, "School: A1x4 A3x4 B1\nInn: F1")
+  expect stack(tab, "School") == "A1 A1 A1 A1 A3 A3 | A3 A3 B1"
+  expect tab.texts(css("[aria-label=School] .tote-number")) == ["1", "2"]
+  expect tab.name_of(css("[aria-label=School] .totes > :last-child"))
+    == "Tote 2, from the bottom: Peanuts, Peanuts, Tomato tins"
+  expect stack(tab, "Inn") == "F1" and tab.count(css("[aria-label=Inn] .tote-number")) == 0
+  apply_orders(tab, helpers.full_orders(5))
+  expect tab.texts(css(".tote-number")) == ["1", "2", "3", "4"]
+}
+
 test "an order stays chosen while its name exists, and otherwise the first entered is" {
   tab = open_page()
   tab.click("Mill bakery")

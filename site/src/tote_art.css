@@ -1,6 +1,8 @@
 svg { display: block; width: 100%; max-width: 13.5rem; margin-inline: auto; overflow: visible }
 .back { fill: #e4eaf0 }
 .wall { fill: #3c5a78 }
+.tote-number rect { fill: #3c5a78; stroke: var(--paper); stroke-width: 2 }
+.tote-number text { fill: white; font-size: 21px; font-weight: 700; text-anchor: middle }
 
 .layer { transition: translate 0.4s ease-in-out; animation: drop-in 0.3s ease-in }
 .case { transition: scale 0.3s }

@@ -8,12 +8,14 @@ const bottom_y = 188
 const case_height = 30
 const crushed_height = 18
 
-pub view ToteDrawing(tote: Tote) {
+pub view ToteDrawing(tote: Tote, number: Int?) {
   // A bay's cases lie together, so in one tote they're all crushed or none is.
   live crushed = tote.crushed()
   live contents = tote.bays.map(bay => {
     "{good_in(bay).title}{if @crushed.has(bay) { " (crushed)" } else { "" }}"
   })
+
+  live heading = if number is some(nth) { "Tote {nth}, from" } else { "From" }
 
   // A case is known by its bay, and by how many from that bay are under it.
   live cases = List.filled_by(tote.bays.size, level => {
@@ -21,7 +23,7 @@ pub view ToteDrawing(tote: Tote) {
     (bay, tote.bays[..level].count(under => under == bay), level)
   })
 
-  <svg viewBox="0 0 200 198" role="img" aria-label="From the bottom: {@contents.join(", ")}">
+  <svg viewBox="0 0 200 198" role="img" aria-label="{@heading} the bottom: {@contents.join(", ")}">
     <path class="back" d="M8 8h184l-5 182H13z"/>
     // The cases keep one order in the markup, so that they slide when the stack changes.
     for (bay, nth, level) in @cases.sorted_by(case => Int(case.0)) key "{bay.name}-{nth}" {
@@ -33,6 +35,12 @@ pub view ToteDrawing(tote: Tote) {
       <Layer bay={bay} y={bottom_y - rise} is_crushed={@crushed.has(bay)}/>
     }
     <path class="wall" d="M1 5h10l4 183h170l4-183h10v8h-3l-4 178q0 6-6 6H14q-6 0-6-6L4 13H1z"/>
+    if number is some(nth) {
+      <g class="tote-number">
+        <rect x="0" y="0" width="28" height="28" rx="5"/>
+        <text x="14" y="21.5">"{nth}"</text>
+      </g>
+    }
   </svg>
 }
 
