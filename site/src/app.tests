@@ -46,6 +46,29 @@ test "the longest names, stamps and totals fit any screen" {
   }
 }
 
+test "the longest stamp shrinks only on a narrow sheet, and not on a tablet or on paper" {
+  set_time_limit(120s)
+  heavy = Bay.all.filter(bay => good_in(bay).handling == :heavy)
+  lines = List.filled_by(200, i => "{i}: E1x5 {heavy[i % heavy.size].code()}")
+  tab = open_page()
+  apply_orders(tab, lines.join("\n"))
+  helpers.apply_sheet(tab, "Amber:")
+  (longest, short) = (css("[data-branch=e1] .stamp"), css("[data-branch=e4] .stamp"))
+  expect tab.texts(longest) == ["1000 crushed by B1 B3 B4 C4 D4 E4 F2 F4"]
+
+  // In full size it's about 2.8 times as wide as the short stamp, and in small type about twice.
+  for (width, is_printing, is_full_size) in [
+    (600, false, true), (768, false, true), (992, false, true), (718, true, true),
+    (1280, true, true), (540, false, false), (1280, false, false),
+  ] {
+    tab.resize(width, 800)
+    tab.set_printing(is_printing)
+    (stamp, line) = (tab.bounding_box(longest), tab.bounding_box(helpers.line("e1")))
+    expect (stamp.width > 2.5 * tab.bounding_box(short).width) == is_full_size
+    expect stamp.height < 32.0 and stamp.x + stamp.width < line.x + line.width + 1.0
+  }
+}
+
 test "a printout has the whole sheet and no controls, however small the window" {
   tab = open_page()
   tab.resize(1280, 500)

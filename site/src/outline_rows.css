@@ -37,15 +37,11 @@
 .stamp { margin-inline-start: auto }
 
 /* Real orders can put eight bays on one stamp, which may then take two lines. */
-.stamp.long {
-  padding: 1px 3px 0;
-  font-size: 0.68rem;
-  line-height: 1;
-  letter-spacing: 0;
-  text-align: center;
-  white-space: normal;
-  text-wrap: balance;
-  rotate: -1deg;
+.stamp.long { text-align: center; white-space: normal; text-wrap: balance; rotate: -1deg }
+
+/* The sheet is narrow in a small window, and beside the orders in a large one. */
+@media (width < 37rem), screen and (width > 62rem) {
+  .stamp.long { padding: 1px 3px 0; font-size: 0.68rem; line-height: 1; letter-spacing: 0 }
 }
 
 .grip { display: flex; margin-inline-start: auto; color: #a9a392; cursor: grab }
