@@ -176,6 +176,15 @@ pub fn apply_orders(text: Str) -> Bool {
 
 // Fails with BadSheet, or returns false if the press was dropped, as `apply_orders` does.
 pub fn apply_sheet(text: Str) -> Bool {
+  // The text is followed whole or not at all, and never changes the orders.
+  claim if fails { @plan == old @plan and identical(@history, old @history) }
+  claim if succeeds and result {
+    sheet_text.applied(old @current, text) returns wanted and @plan.sheet == wanted.saved()
+  }
+
+  claim if succeeds and result { @plan.book == old @plan.book }
+  claim if succeeds { result or @plan != old @plan }
+
   after = sheet_text.applied(@current, text)
   if not was_up_to_date() { return false }
   step_to(Plan { ..@plan, sheet: after.saved() }, "Changed the sheet")

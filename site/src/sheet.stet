@@ -6,8 +6,8 @@ import ./floor { Aisle, Bay }
 part proofs/sheet
 
 // A zone is only a heading on the sheet, and any aisle can be put under it.
-pub table Zone | title: Str | word: Str {
-  blue         | "Blue zone" | "Blue"
+pub table Zone | title: Str   | word: Str {
+  blue         | "Blue zone"  | "Blue"
   green        | "Green zone" | "Green"
   amber        | "Amber zone" | "Amber"
 }

@@ -26,15 +26,11 @@ fn write_line(line: Line) -> Text {
 
 // Returns the sheet rearranged to follow the text, or fails with BadSheet.
 pub fn applied(sheet: Sheet, text: Str) -> Sheet {
-  var given = List<Line>(), numbers = List<Int>()
-  for index, line in text.lines() {
-    if is_blank(line) { continue }
-    next = parse_next(sheet, given, line) catch fault { fail BadSheet.line(index + 1, fault) }
-    given.push(next)
-    numbers.push(index + 1)
+  claim if succeeds {
+    parse(sheet, text) returns (given, _) and listing.follows(result, sheet, given)
   }
 
-  if given.is_empty() { fail BadSheet.empty }
+  (given, numbers) = parse(sheet, text)
   if listing.arranged(sheet, given) is some(after) { return after }
 
   // All that's left to go wrong is an aisle that no line names, coming between another's bays.
@@ -47,8 +43,33 @@ pub fn applied(sheet: Sheet, text: Str) -> Sheet {
   panic("whole aisles always make a sheet")
 }
 
+// Returns the lines, and the number of each in the text.
+fn parse(sheet: Sheet, text: Str) -> (List<Line>, List<Int>) {
+  // The text is taken whole: each line that isn't blank gives one, in turn.
+  spec entered = text.lines().filter(line => not is_blank(line))
+  claim if succeeds { are_read_from(result.0, entered) }
+
+  var given = List<Line>(), numbers = List<Int>()
+  for index, line in text.lines() {
+    if is_blank(line) { continue }
+    next = parse_next(sheet, given, line) catch fault { fail BadSheet.line(index + 1, fault) }
+    given.push(next)
+    numbers.push(index + 1)
+  }
+
+  if given.is_empty() { fail BadSheet.empty }
+  (given, numbers)
+}
+
+spec fn are_read_from(lines: [Line], texts: [Str]) -> Bool {
+  lines.size == texts.size
+    and every i in 0..texts.size { parse_line(texts[i]) returns line and lines[i] == line }
+}
+
 // Refuses a line if no later one could make it good.
 fn parse_next(sheet: Sheet, earlier: [Line], text: Str) -> Line {
+  claim if succeeds { parse_line(text) returns whole and result == whole }
+
   line = parse_line(text)
   if earlier.any(other => other.zone == line.zone) { fail Fault.repeated_zone(line.zone) }
   for at, bay in line.bays {

@@ -1,7 +1,7 @@
 // The lemmas behind the claims about reading the sheet from top to bottom.
 part of sheet
 
-proof fn aisle_comes_with_its_zone(sheet: Sheet, zones: [Zone], aisle: Aisle) {
+pub proof fn aisle_comes_with_its_zone(sheet: Sheet, zones: [Zone], aisle: Aisle) {
   claim zones.flat_map(zone => sheet.aisles_in(zone)).count_of(aisle)
     == zones.count_of(sheet.zone_of(aisle))
 
@@ -10,7 +10,7 @@ proof fn aisle_comes_with_its_zone(sheet: Sheet, zones: [Zone], aisle: Aisle) {
   }
 }
 
-proof fn bay_comes_with_its_aisle(sheet: Sheet, aisles: [Aisle], bay: Bay) {
+pub proof fn bay_comes_with_its_aisle(sheet: Sheet, aisles: [Aisle], bay: Bay) {
   claim aisles.flat_map(aisle => sheet.bays_in(aisle)).count_of(bay) == aisles.count_of(bay.aisle)
 
   if aisles.size > 0 {

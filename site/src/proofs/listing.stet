@@ -1,0 +1,219 @@
+// The lemmas behind the claims about following a list of zones and their bays.
+part of listing
+
+proof fn zones_list_their_aisles_bays(sheet: Sheet, zones: [Zone]) {
+  claim zones.flat_map(zone => bays_of(sheet, zone))
+    == zones.flat_map(zone => sheet.aisles_in(zone)).flat_map(aisle => sheet.bays_in(aisle))
+
+  if zones.last() is some(last) {
+    others = zones[..zones.size - 1]
+    zones_list_their_aisles_bays(sheet, others)
+    flat_map_join(
+      others.flat_map(zone => sheet.aisles_in(zone)),
+      sheet.aisles_in(last),
+      aisle => sheet.bays_in(aisle),
+    )
+  }
+}
+
+spec fn all_aisles(sheet: Sheet) -> [Aisle] { sheet.zones.flat_map(zone => sheet.aisles_in(zone)) }
+
+spec fn all_bays(sheet: Sheet) -> [Bay] {
+  all_aisles(sheet).flat_map(aisle => sheet.bays_in(aisle))
+}
+
+proof fn route_is_the_lines(sheet: Sheet, lines: [Line]) {
+  require has_lines(sheet, lines)
+  claim lines.flat_map(line => line.bays) == all_bays(sheet)
+
+  zones_list_their_aisles_bays(sheet, sheet.zones)
+  flat_map_same(lines, line => line.bays, sheet.zones, zone => bays_of(sheet, zone))
+}
+
+proof fn bays_are_under_their_aisle(sheet: Sheet, aisle: Aisle) {
+  claim every bay in sheet.bays_in(aisle) { bay.aisle == aisle }
+}
+
+proof fn bays_are_under_their_zone(sheet: Sheet, zone: Zone) {
+  claim every bay in bays_of(sheet, zone) { sheet.zone_of(bay.aisle) == zone }
+
+  prove every aisle: Aisle {
+    every bay in sheet.bays_in(aisle) { bay.aisle == aisle }
+  } by {
+    bays_are_under_their_aisle(sheet, aisle)
+  }
+
+  prove every bay in bays_of(sheet, zone) { sheet.aisles_in(zone).has(bay.aisle) }
+}
+
+proof fn bay_1_stands_for_its_aisle(sheet: Sheet, aisle: Aisle) {
+  claim sheet.bays_in(aisle).filter(bay => bay.number == 1).map(bay => bay.aisle) == [aisle]
+
+  bays_are_under_their_aisle(sheet, aisle)
+  first: Bay = match aisle {
+    :a => :a1
+    :b => :b1
+    :c => :c1
+    :d => :d1
+    :e => :e1
+    :f => :f1
+  }
+
+  filter_same(sheet.bays_in(aisle), bay => bay.number == 1, bay => bay == first)
+  prove sheet.bays_in(aisle).count_of(first) == 1
+  prove sheet.bays_in(aisle).filter(bay => bay == first) == [first]
+}
+
+proof fn bays_give_their_aisles(sheet: Sheet, aisles: [Aisle]) {
+  bays = aisles.flat_map(aisle => sheet.bays_in(aisle))
+  claim bays.filter(bay => bay.number == 1).map(bay => bay.aisle) == aisles
+
+  if aisles.last() is some(last) {
+    others = aisles[..aisles.size - 1]
+    bays_give_their_aisles(sheet, others)
+    bay_1_stands_for_its_aisle(sheet, last)
+    above = others.flat_map(aisle => sheet.bays_in(aisle))
+    prove aisles.flat_map(aisle => sheet.bays_in(aisle)) == above + sheet.bays_in(last)
+    filter_join(above, sheet.bays_in(last), bay => bay.number == 1)
+  }
+}
+
+proof fn route_has_an_aisles_bays(sheet: Sheet, aisles: [Aisle], wanted: Aisle) {
+  require aisles.count_of(wanted) <= 1
+
+  found = aisles.flat_map(aisle => sheet.bays_in(aisle)).filter(bay => bay.aisle == wanted)
+  claim if aisles.count_of(wanted) == 1 { found == sheet.bays_in(wanted) } else { found.size == 0 }
+
+  if aisles.last() is some(last) {
+    others = aisles[..aisles.size - 1]
+    route_has_an_aisles_bays(sheet, others, wanted)
+    bays_are_under_their_aisle(sheet, last)
+    above = others.flat_map(aisle => sheet.bays_in(aisle))
+    prove aisles.flat_map(aisle => sheet.bays_in(aisle)) == above + sheet.bays_in(last)
+    filter_join(above, sheet.bays_in(last), bay => bay.aisle == wanted)
+    if last == wanted {
+      filter_all(sheet.bays_in(last), bay => bay.aisle == wanted)
+    } else {
+      filter_none(sheet.bays_in(last), bay => bay.aisle == wanted)
+    }
+  }
+}
+
+proof fn lines_keep_everything(sheet: Sheet, lines: [Line]) {
+  require has_lines(sheet, lines)
+  claim every zone: Zone {
+    lines.first_where(line => line.zone == zone) is some(found)
+      and found.bays.filter(bay => bay.number == 1).map(bay => bay.aisle) == sheet.aisles_in(zone)
+  } by {
+    prove sheet.zones.has(zone)
+    bays_give_their_aisles(sheet, sheet.aisles_in(zone))
+  }
+
+  claim every aisle: Aisle {
+    lines.flat_map(line => line.bays).filter(bay => bay.aisle == aisle) == sheet.bays_in(aisle)
+  } by {
+    aisle_comes_with_its_zone(sheet, sheet.zones, aisle)
+    route_has_an_aisles_bays(sheet, all_aisles(sheet), aisle)
+  }
+
+  route_is_the_lines(sheet, lines)
+}
+
+proof fn own_lines_are_followed(own: Sheet, before: Sheet, given: [Line]) {
+  require has_lines(own, given)
+  claim follows(own, before, given)
+
+  route_is_the_lines(own, given)
+  prove every bay: Bay { given.flat_map(line => line.bays).has(bay) } by {
+    aisle_comes_with_its_zone(own, own.zones, bay.aisle)
+    bay_comes_with_its_aisle(own, all_aisles(own), bay)
+  }
+
+  prove every zone: Zone { unnamed_bays(before, zone, given).size == 0 }
+  prove every zone: Zone { own.zones.has(zone) }
+  prove before.zones.filter(zone => not own.zones.has(zone)).size == 0
+}
+
+spec fn is_completion(lines: [Line], before: Sheet, given: [Line]) -> Bool {
+  zones = given.map(line => line.zone)
+  lines.map(line => line.zone) == zones + before.zones.filter(zone => not zones.has(zone))
+    and (every i in 0..given.size {
+      lines[i].bays == given[i].bays + unnamed_bays(before, given[i].zone, given)
+    })
+    and every i in given.size..lines.size {
+      lines[i].bays == unnamed_bays(before, lines[i].zone, given)
+    }
+}
+
+proof fn completed_lines_follow(after: Sheet, before: Sheet, given: [Line], lines: [Line]) {
+  require is_completion(lines, before, given)
+  claim has_lines(after, lines) == follows(after, before, given)
+
+  zones = given.map(line => line.zone)
+  others = before.zones.filter(zone => not zones.has(zone))
+  prove every i in 0..given.size { lines[i].zone == given[i].zone }
+  prove every i in 0..others.size { lines[given.size + i].zone == others[i] }
+  if has_lines(after, lines) {
+    prove every i in 0..given.size { bays_of(after, given[i].zone) == lines[i].bays }
+    prove every i in 0..others.size { bays_of(after, others[i]) == lines[given.size + i].bays }
+    prove every zone: Zone { zones.has(zone) or others.has(zone) }
+    prove every zone in others { bays_of(after, zone) == unnamed_bays(before, zone, given) }
+    prove follows(after, before, given)
+  }
+
+  if follows(after, before, given) {
+    prove every i in 0..given.size { lines[i].bays == bays_of(after, lines[i].zone) }
+    prove every i in given.size..lines.size { not zones.has(lines[i].zone) }
+    prove every i in given.size..lines.size { lines[i].bays == bays_of(after, lines[i].zone) }
+    prove has_lines(after, lines)
+  }
+}
+
+proof fn named_bays_are_in_their_zones(after: Sheet, before: Sheet, given: [Line]) {
+  require follows(after, before, given)
+  claim every line in given {
+    every bay in line.bays { after.zone_of(bay.aisle) == line.zone }
+  } by {
+    bays_are_under_their_zone(after, line.zone)
+  }
+}
+
+proof fn filter_goes_line_by_line(lines: [Line], named: [Bay]) {
+  claim lines.flat_map(line => line.bays).filter(bay => named.has(bay))
+    == lines.flat_map(line => line.bays.filter(bay => named.has(bay)))
+
+  if lines.last() is some(last) {
+    others = lines[..lines.size - 1]
+    filter_goes_line_by_line(others, named)
+    filter_join(others.flat_map(line => line.bays), last.bays, bay => named.has(bay))
+  }
+}
+
+proof fn named_bays_keep_their_order(after: Sheet, before: Sheet, given: [Line], lines: [Line]) {
+  require is_completion(lines, before, given) and has_lines(after, lines)
+
+  named = given.flat_map(line => line.bays)
+  claim all_bays(after).filter(bay => named.has(bay)) == named
+
+  route_is_the_lines(after, lines)
+  filter_goes_line_by_line(lines, named)
+  prove every zone: Zone {
+    unnamed_bays(before, zone, given).filter(bay => named.has(bay)).size == 0
+  } by {
+    filter_none(unnamed_bays(before, zone, given), bay => named.has(bay))
+  }
+
+  prove every i in 0..given.size {
+    lines[i].bays.filter(bay => named.has(bay)) == given[i].bays
+  } by {
+    filter_all(given[i].bays, bay => named.has(bay))
+    filter_join(given[i].bays, unnamed_bays(before, given[i].zone, given), bay => named.has(bay))
+  }
+
+  (first, rest) = (lines[..given.size], lines[given.size..])
+  flat_map_same(first, line => line.bays.filter(bay => named.has(bay)), given, line => line.bays)
+  prove every line in rest { line.bays.filter(bay => named.has(bay)).size == 0 }
+  prove rest.flat_map(line => line.bays.filter(bay => named.has(bay))).size == 0
+  prove lines == first + rest
+  flat_map_join(first, rest, line => line.bays.filter(bay => named.has(bay)))
+}
