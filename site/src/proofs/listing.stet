@@ -8,11 +8,6 @@ proof fn zones_list_their_aisles_bays(sheet: Sheet, zones: [Zone]) {
   if zones.last() is some(last) {
     others = zones[..zones.size - 1]
     zones_list_their_aisles_bays(sheet, others)
-    flat_map_join(
-      others.flat_map(zone => sheet.aisles_in(zone)),
-      sheet.aisles_in(last),
-      aisle => sheet.bays_in(aisle),
-    )
   }
 }
 
@@ -39,8 +34,6 @@ proof fn bays_are_under_their_zone(sheet: Sheet, zone: Zone) {
 
   prove every aisle: Aisle {
     every bay in sheet.bays_in(aisle) { bay.aisle == aisle }
-  } by {
-    bays_are_under_their_aisle(sheet, aisle)
   }
 
   prove every bay in bays_of(sheet, zone) { sheet.aisles_in(zone).has(bay.aisle) }
@@ -49,7 +42,6 @@ proof fn bays_are_under_their_zone(sheet: Sheet, zone: Zone) {
 proof fn bay_1_stands_for_its_aisle(sheet: Sheet, aisle: Aisle) {
   claim sheet.bays_in(aisle).filter(bay => bay.number == 1).map(bay => bay.aisle) == [aisle]
 
-  bays_are_under_their_aisle(sheet, aisle)
   first: Bay = match aisle {
     :a => :a1
     :b => :b1
@@ -72,9 +64,6 @@ proof fn bays_give_their_aisles(sheet: Sheet, aisles: [Aisle]) {
     others = aisles[..aisles.size - 1]
     bays_give_their_aisles(sheet, others)
     bay_1_stands_for_its_aisle(sheet, last)
-    above = others.flat_map(aisle => sheet.bays_in(aisle))
-    prove aisles.flat_map(aisle => sheet.bays_in(aisle)) == above + sheet.bays_in(last)
-    filter_join(above, sheet.bays_in(last), bay => bay.number == 1)
   }
 }
 
@@ -90,12 +79,7 @@ proof fn route_has_an_aisles_bays(sheet: Sheet, aisles: [Aisle], wanted: Aisle) 
     bays_are_under_their_aisle(sheet, last)
     above = others.flat_map(aisle => sheet.bays_in(aisle))
     prove aisles.flat_map(aisle => sheet.bays_in(aisle)) == above + sheet.bays_in(last)
-    filter_join(above, sheet.bays_in(last), bay => bay.aisle == wanted)
-    if last == wanted {
-      filter_all(sheet.bays_in(last), bay => bay.aisle == wanted)
-    } else {
-      filter_none(sheet.bays_in(last), bay => bay.aisle == wanted)
-    }
+    if last != wanted { filter_none(sheet.bays_in(last), bay => bay.aisle == wanted) }
   }
 }
 
@@ -130,8 +114,6 @@ proof fn own_lines_are_followed(own: Sheet, before: Sheet, given: [Line]) {
   }
 
   prove every zone: Zone { unnamed_bays(before, zone, given).size == 0 }
-  prove every zone: Zone { own.zones.has(zone) }
-  prove before.zones.filter(zone => not own.zones.has(zone)).size == 0
 }
 
 spec fn is_completion(lines: [Line], before: Sheet, given: [Line]) -> Bool {
@@ -151,21 +133,8 @@ proof fn completed_lines_follow(after: Sheet, before: Sheet, given: [Line], line
 
   zones = given.map(line => line.zone)
   others = before.zones.filter(zone => not zones.has(zone))
-  prove every i in 0..given.size { lines[i].zone == given[i].zone }
-  prove every i in 0..others.size { lines[given.size + i].zone == others[i] }
   if has_lines(after, lines) {
-    prove every i in 0..given.size { bays_of(after, given[i].zone) == lines[i].bays }
-    prove every i in 0..others.size { bays_of(after, others[i]) == lines[given.size + i].bays }
-    prove every zone: Zone { zones.has(zone) or others.has(zone) }
     prove every zone in others { bays_of(after, zone) == unnamed_bays(before, zone, given) }
-    prove follows(after, before, given)
-  }
-
-  if follows(after, before, given) {
-    prove every i in 0..given.size { lines[i].bays == bays_of(after, lines[i].zone) }
-    prove every i in given.size..lines.size { not zones.has(lines[i].zone) }
-    prove every i in given.size..lines.size { lines[i].bays == bays_of(after, lines[i].zone) }
-    prove has_lines(after, lines)
   }
 }
 
@@ -185,7 +154,6 @@ proof fn filter_goes_line_by_line(lines: [Line], named: [Bay]) {
   if lines.last() is some(last) {
     others = lines[..lines.size - 1]
     filter_goes_line_by_line(others, named)
-    filter_join(others.flat_map(line => line.bays), last.bays, bay => named.has(bay))
   }
 }
 
@@ -199,8 +167,6 @@ proof fn named_bays_keep_their_order(after: Sheet, before: Sheet, given: [Line],
   filter_goes_line_by_line(lines, named)
   prove every zone: Zone {
     unnamed_bays(before, zone, given).filter(bay => named.has(bay)).size == 0
-  } by {
-    filter_none(unnamed_bays(before, zone, given), bay => named.has(bay))
   }
 
   prove every i in 0..given.size {
@@ -212,7 +178,6 @@ proof fn named_bays_keep_their_order(after: Sheet, before: Sheet, given: [Line],
 
   (first, rest) = (lines[..given.size], lines[given.size..])
   flat_map_same(first, line => line.bays.filter(bay => named.has(bay)), given, line => line.bays)
-  prove every line in rest { line.bays.filter(bay => named.has(bay)).size == 0 }
   prove rest.flat_map(line => line.bays.filter(bay => named.has(bay))).size == 0
   prove lines == first + rest
   flat_map_join(first, rest, line => line.bays.filter(bay => named.has(bay)))
