@@ -5,10 +5,18 @@ from statistics import median
 
 LIMITS_MS = {"Reverse": 250, "Down": 250, "Suggest": 2000, "Do it": 250, "Undo": 250}
 
+# The owner has set no limit for applying a sheet's text, so this one only catches a big slowdown.
+APPLY_LIMIT_MS = 600
+
 SESSION = """async (labels) => {
   const drawn = () => new Promise(done => requestAnimationFrame(() => setTimeout(done)))
   const button = label => [...document.querySelectorAll("button")]
     .find(it => (it.ariaLabel ?? it.textContent.trim()) == label)
+  const enter = text => {
+    const field = document.querySelector("textarea")
+    field.value = text
+    field.dispatchEvent(new InputEvent("input", { bubbles: true }))
+  }
   const press = async label => {
     const start = performance.now()
     button(label).click()
@@ -19,9 +27,7 @@ SESSION = """async (labels) => {
   while (!button("Edit orders")) await drawn()
   await press("Edit orders")
   const bays = [..."ABCDEF"].flatMap(aisle => [1, 2, 3, 4].map(n => aisle + n)).join(" ")
-  const field = document.querySelector("textarea")
-  field.value = Array.from({ length: 200 }, (_, i) => `Order ${i + 1}: ${bays}`).join("\\n")
-  field.dispatchEvent(new InputEvent("input", { bubbles: true }))
+  enter(Array.from({ length: 200 }, (_, i) => `Order ${i + 1}: ${bays}`).join("\\n"))
   await press("Apply")
   const totals = document.querySelector(".totals").textContent
 
@@ -29,7 +35,12 @@ SESSION = """async (labels) => {
   for (let round = 0; round < 5; round++) {
     for (const label of labels) times.push([label, await press(label)])
   }
-  return { totals, times }
+  for (const zone of ["Amber", "Green", "Blue", "Amber", "Green"]) {
+    await press("Sheet as text")
+    enter(`${zone}: ${zone == "Green" ? bays.split(" ").reverse().join(" ") : bays}`)
+    times.push(["Apply", await press("Apply")])
+  }
+  return { totals, times, notice: document.querySelector(".notice").textContent }
 }"""
 
 
@@ -83,6 +94,8 @@ with tempfile.TemporaryDirectory(ignore_cleanup_errors=True) as profile:
         browser.terminate()
 
 assert "1200 → 1200" in result["totals"] and "40800 → 40800 m" in result["totals"], result["totals"]
-medians = {label: median(ms for it, ms in result["times"] if it == label) for label in LIMITS_MS}
+assert result["notice"].startswith("Changed the sheet."), result["notice"]
+limits = {**LIMITS_MS, "Apply": APPLY_LIMIT_MS}
+medians = {label: median(ms for it, ms in result["times"] if it == label) for label in limits}
 print(", ".join(f"{label} {ms:.0f} ms" for label, ms in medians.items()))
-assert all(medians[label] < limit for label, limit in LIMITS_MS.items()), LIMITS_MS
+assert all(medians[label] < limit for label, limit in limits.items()), limits
