@@ -36,7 +36,8 @@ bays that she was told would stay. `Blue: A1 B1 A2` would have to be refused eit
   arrow move it among its siblings. A finger rests on a line to lift it.
 - **Reverse** has an aisle picked from its far end, and **To zone** shifts it into another zone.
 - **Edit orders** opens them as text. Escape is the same as Cancel.
-- **Sheet as text** does the same for the sheet, to copy it out or to paste one in.
+- **Sheet as text** does the same for the sheet, to copy it out or to paste one in. On a phone it's
+  the pencil on the clipboard.
 - **Choose an order** to see its walk on the floor plan, and **Walk it** to watch its totes fill. In
   the list, the arrow keys choose.
 - **Suggest** offers the single move that saves the most cases, and then the most metres.
@@ -67,6 +68,13 @@ These are proved, for every sheet that any changes can lead to, and any orders:
   blank, in turn. Text that's refused leaves the orders, the sheet and Undo as they were.
 - **Apply and Start over.** In a tab that's up to date, Apply takes all of the text's orders and
   leaves the sheet, and Start over gives the original sheet and leaves the orders.
+- **A sheet's text.** Text that's taken gives one zone's line for each line that isn't blank, in turn.
+  The bays that it names are then picked in its order, under its zones. The other zones follow, and
+  the other bays stay in their zones after those named, both in their present order. In a tab that's
+  up to date, Apply takes just that sheet and leaves the orders. Text that's refused leaves the sheet,
+  the orders and Undo as they were.
+- **Copying a sheet.** The list of a sheet's own zones and bays gives exactly that sheet, whichever
+  it's applied to. That the list is written as text and read back unchanged is only tested.
 - **Saving.** No control saves without first passing the check for another tab's changes, and then
   adding, undoing or redoing a step of the history.
 - **Totes.** Every case ordered lands in exactly one of its own order's totes, in the route's order,
@@ -88,15 +96,18 @@ The proofs stop at the browser and at the facts of the warehouse. These are only
 
 - Where the racks stand and what they hold.
 - What a line of text means, that good text is taken, and which line and reason a refusal gives.
+  A thousand partial sheets are compared with the owner's rule done on paper, refusals included.
 - Which place the pointer is over, which move a button or a key asks for, and that each control
   passes its change on. Up and Down are compared with cutting and pasting lines of shuffled sheets.
 - That the right sheet and orders are written, that the page then shows them, that another tab's
   changes and damaged saves are noticed, that Apply is one step, and where Undo and Redo lead. Long
   mixed sessions are compared with a plain list of sheets and orders.
 - Speed. test/speed.py times the built page with 200 full orders. Where it was written, a move took
-  about 80 ms and Suggest about 200 ms. It hasn't been timed on a real phone.
+  about 80 ms, and Suggest or applying a sheet's text about 200 ms. It hasn't been timed on a real
+  phone.
 - The replay, the wording, and all that's drawn. The page tests read back the outline, the stamps,
-  the stacks, the figures and the printout, on shuffled sheets too, and the drawn walk.
+  the stacks, the figures and the printout, on shuffled sheets too, and the drawn walk. They also
+  read the totes' numbers, and measure a refused line's mark and the longest stamp.
 
 Most claims are about calls that return. Restoring a sheet, applying a change, and working out the
 totals or a suggestion are also proved never to panic. The claims in planner.stet and app.stet, about
@@ -144,6 +155,11 @@ reading the current sheet and orders, scoring them and applying the change retur
   are counted as a reader sees them. A tab counts as a space.
 - Orders are the same if they have the same names and cases, line for line, however they were spelled.
   Edit orders writes each one's bays from A1 to F4, whatever the sheet.
+- A sheet's text can't name a bay twice, and a zone is just `Blue`, `Green` or `Amber`. A line that a
+  later one might have made good is judged last: `Blue: B2` is fine if aisle A then goes elsewhere.
+- A refused line stays marked until she changes the text. The reason stays until the next Apply.
+- A sheet is narrow in a window under 592 pixels wide, and beside the orders in one over 992, which
+  a tablet on its side can be.
 - An order that's chosen for being first stays chosen as any other does. A reload chooses the first.
 - A zone is only a heading, and may be left empty.
 - An aisle or a zone that's dropped inside another goes just before or after it, whichever is nearer.
@@ -155,7 +171,7 @@ reading the current sheet and orders, scoring them and applying the change retur
   page says so, and keeps whichever is good. The next change to the damaged one sets its text aside,
   under the storage key `sheet.unread` or `orders.unread`.
 - A change in another tab clears Undo. If a tab slept through it, the next change that's tried there
-  only brings it up to date. If Edit orders is open, it says so, and keeps her text.
+  only brings it up to date. If an editor is open, it says so, and keeps her text.
 
 ## The code
 
@@ -164,11 +180,11 @@ It's all in site/src.
 | Part | Files |
 |-|-|
 | The warehouse | floor, goods |
-| The rules | sheet, order_book, walk, picking, advice |
+| The rules | sheet, listing, sheet_text, order_book, walk, picking, advice |
 | From controls to moves, and their words | branches, changes |
-| Lemmas, and where a drop lands | proofs/sheet, proofs/changes, proofs/picking |
+| Lemmas, and where a drop lands | proofs/sheet, proofs/listing, proofs/changes, proofs/picking |
 | The state | planner, replay |
-| The views | app, outline, outline_rows, printout, move_bar, commands, orders, order_list, order_editor, tote_art, goods_art, floor_plan |
+| The views | app, outline, outline_rows, printout, move_bar, commands, orders, order_list, editor, tote_art, goods_art, floor_plan |
 
 It uses Stet's look, tree_view with its movable, data_table, dialog, undo, menus, tooltips, shortcuts
 and icons. It leaves out sortable, which is for flat lists, and toasts, since the last change's effect
