@@ -55,28 +55,27 @@ These are proved, for every sheet that any changes can lead to, and any orders:
   leaves the rest in order.
 - **Drops.** A bay that's let go outside its aisle is refused, and so is an aisle outside every zone.
   An aisle or a zone that's let go inside another of its kind lands at that one's nearer end. A
-  branch that's let go at its own level, ahead of another or last, lands right there. Which end a
-  drop on the middle of a heading counts as is only tested.
+  branch that's let go at its own level, ahead of another or last, lands right there. For a drop on
+  the middle of a heading, only whether it's refused is proved, and not where it lands.
 - **Reversing** an aisle reverses its bays and nothing else, and doing it twice restores the sheet
   exactly.
 - **Making a change.** The change that's asked for is the one that's carried out, and it leaves the
-  orders alone. It's dropped only if the check for other tabs brings in a different sheet or orders.
-  One that's refused, or that moves nothing, saves nothing and leaves Undo and Redo as they were. Any
-  other passes the changed sheet on to be saved, and the old one to Undo.
+  orders alone. It's skipped only if the tab first has to catch up with another tab's sheet or orders.
+  A change that's refused, or that moves nothing, saves nothing and leaves Undo and Redo as they were.
+  Any other passes the changed sheet on to be saved, and the old one to Undo.
 - **Orders.** There are always 1 to 200, with different names, each of 1 to 24 cases. Saved orders
   are checked for that as they're read. Text that's taken gives one order for each line that isn't
-  blank, in turn. Text that's refused leaves the orders, the sheet and Undo as they were.
-- **Apply and Start over.** In a tab that's up to date, Apply takes all of the text's orders and
-  leaves the sheet, and Start over gives the original sheet and leaves the orders.
-- **A sheet's text.** Text that's taken gives one zone's line for each line that isn't blank, in turn.
-  The bays that it names are then picked in its order, under its zones. The other zones follow, and
-  the other bays stay in their zones after those named, both in their present order. In a tab that's
-  up to date, Apply takes just that sheet and leaves the orders. Text that's refused leaves the sheet,
-  the orders and Undo as they were.
+  blank, in the same order.
+- **A sheet's text.** If it's taken, every line that isn't blank counts. The bays that it names are
+  picked in its order, under the zones that it gives. The other zones follow, and the other bays stay
+  in their zones after those named, both in their present order.
 - **Copying a sheet.** The list of a sheet's own zones and bays gives exactly that sheet, whichever
   it's applied to. That the list is written as text and read back unchanged is only tested.
-- **Saving.** No control saves without first passing the check for another tab's changes, and then
-  adding, undoing or redoing a step of the history.
+- **Apply and Start over.** In a tab that's up to date, Apply takes the text's orders and leaves the
+  sheet, or takes the text's sheet and leaves the orders. Start over gives the original sheet and
+  leaves the orders. Text that's refused leaves the sheet, the orders and Undo as they were.
+- **Saving.** Nothing is saved without first checking for another tab's changes. Every save comes
+  with a new step of Undo, or is itself an Undo or a Redo.
 - **Totes.** Every case ordered lands in exactly one of its own order's totes, in the route's order,
   and nothing else does. Only an order's last tote holds fewer than six, and none is empty or holds
   more.
@@ -85,7 +84,7 @@ These are proved, for every sheet that any changes can lead to, and any orders:
   metres are the sum of those ways.
 - **Crushing.** Two bays stamp each other just when one's heavy case lies above the other's fragile
   case in some tote. An order's crushed figure, and a stamp's number, count each such fragile case
-  once. That the page works the stamps out from every order's totes is only tested.
+  once.
 - **Totals** add up all the orders' figures, and the total crushed is 0 just when nothing is.
 - **The list's ranking** has every order once, most crushed first, and ties as entered.
 - **Suggestions.** The change that's offered leads to the sheet that it promises. That has a lower
@@ -95,8 +94,11 @@ These are proved, for every sheet that any changes can lead to, and any orders:
 The proofs stop at the browser and at the facts of the warehouse. These are only tested:
 
 - Where the racks stand and what they hold.
-- What a line of text means, that good text is taken, and which line and reason a refusal gives.
-  A thousand partial sheets are compared with the owner's rule done on paper, refusals included.
+- Which lines of text are blank, what the others mean, that good text is taken, and which line and
+  reason a refusal gives. A thousand partial sheets are compared with the owner's rule done on paper,
+  refusals included.
+- That the page works out its totes, stamps, figures and ranking from the current sheet and all the
+  orders, and "before" from the original sheet.
 - Which place the pointer is over, which move a button or a key asks for, and that each control
   passes its change on. Up and Down are compared with cutting and pasting lines of shuffled sheets.
 - That the right sheet and orders are written, that the page then shows them, that another tab's
@@ -109,10 +111,13 @@ The proofs stop at the browser and at the facts of the warehouse. These are only
   the stacks, the figures and the printout, on shuffled sheets too, and the drawn walk. They also
   read the totes' numbers, and measure a refused line's mark and the longest stamp.
 
-Most claims are about calls that return. Restoring a sheet, applying a change, and working out the
-totals or a suggestion are also proved never to panic. The claims in planner.stet and app.stet, about
-making, saving and offering a change, rest on Stet's experimental model of a page, and assume that
-reading the current sheet and orders, scoring them and applying the change return.
+Most of the proofs say that an answer is right, and not that the code can't crash before giving one.
+Checking a saved sheet, moving or reversing a branch, and working out the totals or a suggestion are
+also proved never to crash. Reading the text in either editor isn't.
+
+The proofs about making, saving and offering a change, in planner.stet and app.stet, rest on Stet's
+experimental model of a page. They assume that reading the current sheet and orders, scoring them and
+making the change all finish.
 
 ## What the owner has settled
 
