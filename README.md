@@ -14,22 +14,6 @@ server, and keeps the sheet and the orders in the browser's storage.
     stet test --scripts # the page tests need Chromium, and test/speed.py needs Python too
     stet prove
 
-## A question for the owner
-
-**Should the bays that she leaves out of a sheet's text follow their aisle?** The ticket has them stay
-in their zones, after those named and in their present order. That can split an aisle, which the brief
-says is refused. So for now just those texts are refused, with the aisle to name in full. On the
-original sheet, `Green: C4` is taken, but these aren't:
-
-| Text | What it would give |
-|-|-|
-| `Blue: F4` | F4 in Blue, and the rest of F in Amber |
-| `Blue: A1 B1` | B1 between A1 and A2 |
-| `Green: D4` | All of C between D4 and D1 |
-
-They could be taken if the rest of an aisle came straight after its named bays, but that would move
-bays that she was told would stay. `Blue: A1 B1 A2` would have to be refused either way.
-
 ## Using it
 
 - **Drag** a zone, an aisle or a bay, or select it and press **Up** or **Down**. Alt, Shift and an
@@ -143,6 +127,9 @@ making the change all finish.
 - **What she names comes first,** in her order and under the zones that she gives. Zones that she
   leaves out follow, and bays that she leaves out stay in their zones, after any named there. Both
   keep their present order.
+- **Bays that she leaves out don't follow their aisle.** Text that would split an aisle is refused, with
+  the aisle to name in full. On the original sheet `Green: C4` is taken, but `Blue: F4`, `Blue: A1 B1`
+  and `Green: D4` aren't.
 - **Applying a different sheet** is one step of Undo, is saved, and shows its effect as a move does.
   The same sheet is no step. Text that can't be used is refused as bad orders are.
 - **A refused line** is brought into view and marked, in both editors.
