@@ -36,16 +36,26 @@ pub fn full_orders(size: Size) -> Text {
   List.filled_by(size, i => "Order {i + 1}: {bays}").join("\n")
 }
 
-// The outline only draws the rows near the screen, so this window is tall enough for them all.
-pub fn open_page() -> BrowserTab {
+// The outline only draws the rows near the screen, so the usual window is tall enough for all.
+pub fn open_page(width: Int = 1400, height: Int = 1400) -> BrowserTab {
   tab = open_blank_tab()
-  tab.resize(1400, 1400)
+  tab.resize(width, height)
   tab.set_reduced_motion(true)
   tab.visit("/")
   tab
 }
 
 pub fn line(id: Str) -> Text { css("[data-branch={id}]") }
+
+pub fn row(id: Str) -> Text { css("[role=treeitem]:has([data-branch={id}])") }
+
+// Whether the branch's whole line shows, within both the outline and the window.
+pub fn is_in_view(tab: BrowserTab, id: Str, window_height: Int) -> Bool {
+  if not tab.is_visible(row(id)) { return false }
+  (box, outline) = (tab.bounding_box(row(id)), tab.bounding_box(css("[role=tree]")))
+  max(outline.y, 0.0) <= box.y
+    and box.y + box.height <= min(outline.y + outline.height, F64(window_height))
+}
 
 pub fn line_text(tab: BrowserTab, id: Str) -> Text { tab.texts(line(id)).join("|") }
 
@@ -59,6 +69,12 @@ pub fn aisle_order(tab: BrowserTab) -> Text {
 }
 
 pub fn first_bays(tab: BrowserTab) -> Text { tab.texts(css(".line .bay-code"))[..4].join(" ") }
+
+pub fn bays_shown(tab: BrowserTab) -> Text { tab.texts(css(".line .bay-code")).join(" ") }
+
+pub fn selected_lines(tab: BrowserTab) -> List<Text> {
+  tab.texts(css("[role=treeitem][aria-selected=true] .line-number"))
+}
 
 pub fn notice(tab: BrowserTab) -> Text { tab.texts(css(".notice")).join("|") }
 

@@ -1,6 +1,6 @@
 import test_tabs { BrowserTab, css, open_blank_tab, wait }
 import ./helpers {
-  aisle_order, apply_orders, first_bays, fold, fold_at_random, line, line_text, notice, open_page,
+  aisle_order, apply_orders, first_bays, fold, fold_at_random, line, line_text, notice, open_page, row,
 }
 
 with test_tabs
@@ -9,8 +9,6 @@ with test_tabs
 const above = 0.1
 const inside = 0.5
 const below = 0.9
-
-fn row(id: Str) -> Text { css("[role=treeitem]:has([data-branch={id}])") }
 
 fn hold_over(tab: BrowserTab, id: Str, share: F64, target: Str) {
   tab.point_at(row(id), 150.0, 10.0)
