@@ -1,8 +1,10 @@
+import json
 import random
 import test_tabs { BrowserTab, css, open_blank_tab }
+import ./branches
 import ./floor { Aisle, Bay }
 import ./order_book { OrderBook }
-import ./sheet { Saved, Sheet, Zone }
+import ./sheet { Branch, Saved, Sheet, Zone }
 
 // Any sheet can come of this, even one whose aisles are all in one zone.
 pub fn random_sheet(seed: u64) -> Sheet {
@@ -101,14 +103,23 @@ pub fn apply_sheet(tab: BrowserTab, text: Str) {
   tab.click("Apply")
 }
 
+pub fn stored_sheet(tab: BrowserTab) -> Sheet {
+  text = tab.stored(:local, "sheet") else return Sheet.original()
+  Sheet.restore(json.decode<Saved>(text)) else panic("what's saved breaks a rule")
+}
+
 pub fn box_names(tab: BrowserTab) -> Text { tab.texts(css(".order h2")).join(", ") }
 
-// Folds about half of the aisles, and then about half of the zones.
-pub fn fold_at_random(tab: BrowserTab, seed: u64) {
-  var dice = random.new(seed)
-  for id in Aisle.all.map(aisle => aisle.name) + Zone.all.map(zone => zone.name) {
-    if dice.below(2) == 0 { fold(tab, id) }
+// Folds about half of the aisles, and then about half of the zones, and returns those.
+pub fn fold_at_random(tab: BrowserTab, seed: u64) -> ignorable List<Branch> {
+  var dice = random.new(seed), folded = List<Branch>()
+  for branch in Aisle.all.map(aisle => Branch.aisle(aisle)) + Zone.all.map(zone => Branch.zone(zone)) {
+    if dice.below(2) != 0 { continue }
+    fold(tab, branches.id_of(branch))
+    folded.push(branch)
   }
+
+  folded
 }
 
 pub fn fold(tab: BrowserTab, id: Str) {

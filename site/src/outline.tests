@@ -1,7 +1,13 @@
-import test_tabs { BrowserTab, css, open_blank_tab, wait }
+import json
+import random
+import test_tabs { BrowserTab, css, open_blank_tab, role, wait }
+import ./advice
+import ./branches { id_of, number_of, parent_of }
 import ./helpers {
-  aisle_order, apply_orders, first_bays, fold, fold_at_random, line, line_text, notice, open_page, row,
+  aisle_order, apply_orders, first_bays, fold, fold_at_random, is_in_view, line, line_text, notice,
+  open_page, random_sheet, row, selected_lines, stored_sheet,
 }
+import ./order_book
 
 with test_tabs
 
@@ -247,4 +253,65 @@ test "a bay that loses several cases gives the number, on paper too" {
   expect notice(tab).ends_with("2 fewer crushed, same distance.")
   expect line_text(tab, "a1") == "1.2.1 A1 Crackers fragile Crushed by F2"
   expect line_text(tab, "b1") == "1.1.1 B1 Tomato tins heavy"
+}
+
+// The branches that have a line, from the top, when just those in `folded` are folded.
+fn lines_under(sheet: Sheet, parent: Branch?, folded: [Branch]) -> List<Branch> {
+  branches.children_of(sheet, parent).flat_map(branch => {
+    if folded.has(branch) { [branch] } else { [branch] + lines_under(sheet, branch, folded) }
+  })
+}
+
+fn shows_just(tab: BrowserTab, sheet: Sheet, folded: [Branch]) -> Bool {
+  tab.texts(css(".line-number")) == lines_under(sheet, none, folded).map(it => number_of(sheet, it))
+}
+
+fn unfold_above(edit folded: List<Branch>, sheet: Sheet, branch: Branch) {
+  folded.retain(it => it == branch or not lines_under(sheet, it, []).has(branch))
+}
+
+test "whichever button moves a branch, its line comes into view, and no other fold or button moves" {
+  set_time_limit(120s)
+  (width, height) = each((390, 800), (1366, 768))
+  tab = open_page()
+  for round, button in ["Up", "Down", "Up", "Down", "Reverse", "To zone", "Do it"] {
+    seed = u64(width + round)
+    var dice = random.new(seed)
+    sheet = random_sheet(seed)
+    tab.store(:local, "sheet", json.encode(sheet.saved()))
+    tab.reload()
+    movers = lines_under(sheet, none, []).filter(branch => match button {
+      "Up" => changes.step(sheet, branch, :up) is not none
+      "Down" => changes.step(sheet, branch, :down) is not none
+      else => branch is :aisle(_)
+    })
+
+    var moved = movers[dice.below(movers.size)]
+    tab.click(line(id_of(moved)))
+    var folded = fold_at_random(tab, seed)
+    tab.resize(width, height)
+    tab.scroll_by(css("[role=tree]"), 0.0, F64(dice.below(3) * 100))
+    if button == "Do it" { tab.click("Suggest") }
+    tab.hover(button)
+    place = tab.bounding_box("Up")
+    tab.click(button)
+    if button == "To zone" {
+      tab.click(css("[role=menuitemradio]:nth-child(1 of [aria-checked=false])"))
+    }
+
+    if button == "Do it" {
+      moved = match (advice.best_change(sheet, order_book.samples)
+          else panic("it can do better")).change {
+        :move(move) => move.branch
+        :reverse(aisle) => :aisle(aisle)
+      }
+    }
+
+    after = stored_sheet(tab)
+    expect after != sheet and is_in_view(tab, id_of(moved), height)
+    expect selected_lines(tab) == [number_of(after, moved)] and tab.bounding_box("Up").y == place.y
+    tab.resize(1400, 1400)
+    unfold_above(edit folded, after, moved)
+    expect shows_just(tab, after, folded)
+  }
 }

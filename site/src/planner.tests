@@ -5,10 +5,10 @@ import ./branches
 import ./floor { Aisle, Bay }
 import ./helpers {
   aisle_order, box_names, first_bays, line, notice, open_page, orders_field, random_sheet,
-  reverse_aisle, sheet_field, totals,
+  reverse_aisle, sheet_field, stored_sheet, totals,
 }
 import ./order_book { samples }
-import ./sheet { Saved, Zone }
+import ./sheet { Zone }
 
 with test_tabs
 
@@ -300,11 +300,6 @@ fn take_step(tab: BrowserTab, step: Step) {
     :redo => tab.press_in("Suggest", "ctrl+y")
     :start_over => if tab.is_enabled("Start over") { tab.click("Start over") }
   }
-}
-
-fn stored_sheet(tab: BrowserTab) -> Sheet {
-  text = tab.stored(:local, "sheet") else return Sheet.original()
-  Sheet.restore(json.decode<Saved>(text)) else panic("what's saved breaks a rule")
 }
 
 // Checks the page after each step against a plain list of the sheets and orders so far.
