@@ -103,3 +103,13 @@ test "moving a bay that's folded away unfolds its aisle, and no other" {
   expect bays_shown(tab) == "C1 C3 C2 C4"
   expect selected_lines(tab) == ["2.1.3"] and is_in_view(tab, "c2", 1400)
 }
+
+test "where the window cuts off the outline's end, the page scrolls to show a bay that goes there" {
+  tab = open_page(740, 340)
+  tab.click(css("[data-rack=f3]"))
+  tab.scroll_by(css(".move-bar"), 0.0, -9999.0)
+  outline = tab.bounding_box(css("[role=tree]"))
+  expect outline.y + outline.height > 340.0
+  tab.click("Down")
+  expect selected_lines(tab) == ["3.2.4"] and is_in_view(tab, "f3", 340)
+}

@@ -24,7 +24,14 @@
 header { display: flex; align-items: center; padding: 0.5rem 0.4rem 0.25rem 0.75rem }
 h2 { margin-inline-end: auto; line-height: 1 }
 
-.route-sheet :global(.tree) { min-height: 0; border: 0; border-radius: 0; background: none }
+.route-sheet :global(.tree) {
+  min-height: 0;
+  padding-bottom: 1px; /* It scrolls by whole pixels, which could fall short of the last line. */
+  border: 0;
+  border-radius: 0;
+  background: none;
+}
+
 .route-sheet :global(.tree-row) { border-radius: 0; box-shadow: inset 0 -1px var(--rule) }
 .route-sheet :global(.tree-text) { flex: 1; overflow: visible }
 

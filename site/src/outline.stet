@@ -11,6 +11,7 @@ import ./editor { EditSheet }
 import ./floor { Aisle }
 import ./move_bar { MoveBar }
 import ./outline_rows { BranchText }
+import ./outline_scroll { show_line }
 import ./planner
 import ./printout { Printout }
 import ./sheet { Branch, Sheet, Zone }
@@ -63,6 +64,14 @@ pub view Outline() {
     on.open: @open_ids = value,
     on.select: planner.select(branch_at(value)),
   )
+
+  // The tree only follows the selected branch by itself when that gets a new parent.
+  task follow_moves {
+    run while planner.move_count > 0
+    restart on planner.move_count
+
+    await show_line(@tree, branches.id_of(planner.selected))
+  }
 
   fn toggle_bays() {
     if @shows_bays {

@@ -44,6 +44,9 @@ pub var selected = Branch.aisle(:a)
 pub var chosen_name = @plan.book.orders[0].name
 pub var notice: Notice? = none
 
+// How many moves and reversals have been made here. Each one selects its branch.
+pub var move_count = 0
+
 pub live current = Sheet.restore(@plan.sheet) else panic("only a good sheet is read or saved")
 pub live book = @plan.book
 pub live has_samples = @book == order_book.samples
@@ -124,6 +127,7 @@ fn carry_out(change: Change) {
   }
 
   @history.record(@plan)
+  @move_count += 1
   @selected = match change {
     :move(move) => move.branch
     :reverse(aisle) => :aisle(aisle)
