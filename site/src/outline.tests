@@ -4,8 +4,8 @@ import test_tabs { BrowserTab, css, open_blank_tab, role, wait }
 import ./advice
 import ./branches { id_of, number_of, parent_of }
 import ./helpers {
-  aisle_order, apply_orders, first_bays, fold, fold_at_random, is_in_view, line, line_text, notice,
-  open_page, random_sheet, row, selected_lines, stored_sheet,
+  aisle_order, apply_orders, bays_shown, first_bays, fold, fold_at_random, is_in_view, line,
+  line_text, notice, open_page, random_sheet, row, selected_lines, stored_sheet, totals,
 }
 import ./order_book
 
@@ -169,6 +169,47 @@ test "the keys move a bay within its aisle, but not out of it" {
   expect first_bays(tab) == "A2 A1 A3 A4" and notice(tab).starts_with("Refused")
 }
 
+test "the keys move the selected aisle, and not a bay that was dragged earlier" {
+  tab = open_page()
+  drag(tab, "a1", below, "a2")
+  tab.click(line("b"))
+  tab.click("Up")
+  tab.click(line("c"))
+  tab.press("ctrl+z")
+  tab.press("alt+shift+down")
+  expect aisle_order(tab) == "Blue AB Green DC Amber EF" and first_bays(tab) == "A2 A1 A3 A4"
+  expect totals(tab) == ["7 → 7", "494 → 536 m +42"]
+}
+
+test "moving a zone doesn't unfold a bay that was dragged earlier" {
+  tab = open_page()
+  drag(tab, "a1", below, "a2")
+  tab.click("Fold the bays away")
+  tab.click(line("blue"))
+  tab.click("Down")
+  expect aisle_order(tab) == "Green CD Blue AB Amber EF" and bays_shown(tab) == ""
+  expect totals(tab) == ["7 → 7", "494 → 572 m +78"]
+}
+
+test "Undo and Redo don't scroll back to a bay that was dragged earlier" {
+  tab = open_page(1366, 768)
+  drag(tab, "a1", below, "a2")
+  tab.scroll_by(css("[role=tree]"), 0.0, 9999.0)
+  tab.click(line("f"))
+  for (button, bays) in [("Undo", "A1 A2 A3 A4"), ("Redo", "A2 A1 A3 A4")] {
+    tab.click(button)
+    expect is_in_view(tab, "f", 768) and first_bays(tab) == bays
+  }
+}
+
+test "the keys move the selected aisle after a refused drag, or a click that folds another" {
+  tab = open_page()
+  tab.click(line("c"))
+  if each(true, false) { drag(tab, "a1", above, "b2") } else { fold(tab, "e") }
+  tab.press(each("alt+shift+down", "shift+alt+down"))
+  expect aisle_order(tab) == "Blue AB Green DC Amber EF" and first_bays(tab) == "A1 A2 A3 A4"
+}
+
 test "a folded branch counts the stamps that it hides" {
   tab = open_page()
   fold(tab, "blue")
@@ -249,7 +290,7 @@ test "a bay that loses several cases gives the number, on paper too" {
 
   tab.click(line("b"))
   tab.click("Up")
-  expect helpers.totals(tab) == ["3 → 1 −2", "118 → 118 m"]
+  expect totals(tab) == ["3 → 1 −2", "118 → 118 m"]
   expect notice(tab).ends_with("2 fewer crushed, same distance.")
   expect line_text(tab, "a1") == "1.2.1 A1 Crackers fragile Crushed by F2"
   expect line_text(tab, "b1") == "1.1.1 B1 Tomato tins heavy"
