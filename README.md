@@ -118,6 +118,8 @@ making the change all finish.
   while its name exists, and otherwise the first entered is.
 - **Applying different orders** is one step of Undo, and withdraws any suggestion. It never changes
   the sheet, and rearranging the sheet never changes the orders.
+- **The keys move the selected branch,** or the line that she has since reached and framed with the
+  keyboard. The outline doesn't unfold or scroll to a branch just because she moved it earlier.
 - **After any move,** the branch's own line is wholly in view in the outline, with whatever hid it
   unfolded. Other folds stay as they are, and so do the buttons.
 - **Start over doesn't ask,** and resets only the sheet.
@@ -160,6 +162,8 @@ making the change all finish.
   That goes by the lines of the unfolded sheet, and a tie goes before.
 - A drop on the middle of a heading counts as one at the top of its branch after a drag up, and at
   the end after a drag down.
+- A line stops being framed when she clicks or drags in the outline, even on a fold arrow. If Undo or
+  a sheet's text puts the selected aisle in another zone, the outline follows it there.
 - A reversal is brought into view as a move is. The page itself scrolls only if the window cuts off
   the end of the outline, and the line can't be shown otherwise.
 - A folded branch shows how many stamps it hides. A printout has every line, whatever is folded.
@@ -180,7 +184,7 @@ It's all in site/src.
 | From controls to moves, and their words | branches, changes |
 | Lemmas, and where a drop lands | proofs/sheet, proofs/listing, proofs/changes, proofs/picking |
 | The state | planner, replay |
-| The views | app, outline, outline_rows, outline_scroll, printout, move_bar, commands, orders, order_list, editor, tote_art, goods_art, floor_plan |
+| The views | app, outline, outline_rows, outline_keys, outline_scroll, printout, move_bar, commands, orders, order_list, editor, tote_art, goods_art, floor_plan |
 
 It uses Stet's look, tree_view with its movable, data_table, dialog, undo, menus, tooltips, shortcuts
 and icons. It leaves out sortable, which is for flat lists, and toasts, since the last change's effect

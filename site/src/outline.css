@@ -41,6 +41,9 @@ h2 { margin-inline-end: auto; line-height: 1 }
   font-weight: inherit;
 }
 
+/* Shift alone would frame a line that the keys won't move. */
+.tree:not(.is-framed) :global(.is-current[aria-selected=false]:not(.drop-inside)) { outline: none }
+
 footer {
   display: grid;
   grid-template-columns: 1fr 6rem;

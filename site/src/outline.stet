@@ -1,4 +1,5 @@
 // The route sheet, drawn as a numbered outline.
+import browser
 import icons { Icon }
 import page
 import extra/tree_view
@@ -10,22 +11,31 @@ import ./commands { CommandButtons, IconButton }
 import ./editor { EditSheet }
 import ./floor { Aisle }
 import ./move_bar { MoveBar }
+import ./outline_keys { move_keys }
 import ./outline_rows { BranchText }
 import ./outline_scroll { show_line }
 import ./planner
 import ./printout { Printout }
 import ./sheet { Branch, Sheet, Zone }
 
+// Movable remembers the row that was last dragged, and unfolds and scrolls to it whenever a later
+// change shifts it. So each drag gives its row a new id, which leaves nothing to follow.
+var drag_counts = Map<Branch, Int>()
+
+fn row_id(branch: Branch) -> Text { "{branches.id_of(branch)} {@drag_counts.get(branch) else 0}" }
+
 fn items_under(sheet: Sheet, parent: Branch?) -> List<trees.Item> {
   branches.children_of(sheet, parent).map(branch => trees.Item {
-    id: branches.id_of(branch),
+    id: row_id(branch),
     label: branches.title_of(branch),
     children: items_under(sheet, branch),
     is_branch: branch is not :bay(_),
   })
 }
 
-fn branch_at(id: Str) -> Branch { branches.from_id(id) else panic("every row is a branch") }
+fn branch_at(id: Str) -> Branch {
+  branches.from_id(id.cut(' ').0) else panic("every row is a branch")
+}
 
 // The tree offers any place at all, and it's the sheet that refuses those which break its rules.
 fn drop(move: movable.Move) {
@@ -45,40 +55,54 @@ fn is_drop_target(heading: Branch) -> Bool {
   page.exists(".drop-inside [data-branch={branches.id_of(heading)}]")
 }
 
-const zone_ids = Zone.all.map(zone => branches.id_of(:zone(zone)))
-const aisle_ids = Aisle.all.map(aisle => branches.id_of(:aisle(aisle)))
+const headings =
+  Zone.all.map(zone => Branch.zone(zone)) + Aisle.all.map(aisle => Branch.aisle(aisle))
 
 pub view Outline() {
-  var open_ids = zone_ids + aisle_ids
+  var unfolded = headings
   live shows_bays = Aisle.all.any(aisle => {
-    zone = planner.current.zone_of(aisle)
-    @open_ids.has(branches.id_of(:aisle(aisle))) and @open_ids.has(branches.id_of(:zone(zone)))
+    @unfolded.has(:aisle(aisle)) and @unfolded.has(:zone(planner.current.zone_of(aisle)))
   })
 
   live content = trees.from_items(items_under(planner.current, none))
   live tree = tree_view.tree(
     @content,
-    selected: branches.id_of(planner.selected),
-    open: @open_ids,
+    selected: row_id(planner.selected),
+    open: @unfolded.map(branch => row_id(branch)),
     selects_branches: true,
-    on.open: @open_ids = value,
+    on.open: @unfolded = value.map(id => branch_at(id)),
     on.select: planner.select(branch_at(value)),
   )
+
+  live keys = move_keys(on.step: move_marked(value))
+
+  fn move_marked(step: movable.Step) {
+    id = if @keys.is_framed { @tree.row(@tree.shown.current).id } else { row_id(planner.selected) }
+    if movable.move_by(@content, id, step) is some(move) { drop(move) }
+  }
+
+  action end_drag(move: movable.Move) {
+    overlap if running
+
+    (folds_before, count_before) = (@unfolded, planner.move_count)
+    drop(move)
+    @drag_counts.get_or_insert(branch_at(move.id), 0) += 1
+
+    // The tree takes a new id above the selected branch for a move, and unfolds the way to that.
+    await next_draw()
+    if planner.move_count == count_before { @unfolded = folds_before }
+  }
 
   // The tree only follows the selected branch by itself when that gets a new parent.
   task follow_moves {
     run while planner.move_count > 0
     restart on planner.move_count
 
-    await show_line(@tree, branches.id_of(planner.selected))
+    await show_line(@tree, row_id(planner.selected))
   }
 
   fn toggle_bays() {
-    if @shows_bays {
-      @open_ids.retain(id => zone_ids.has(id))
-    } else {
-      @open_ids = zone_ids + aisle_ids
-    }
+    if @shows_bays { @unfolded.retain(branch => branch is :zone(_)) } else { @unfolded = headings }
   }
 
   <section class="route-sheet" aria-labelledby="sheet-title">
@@ -94,7 +118,13 @@ pub view Outline() {
       <CommandButtons/>
     </header>
     <MoveBar/>
-    <movable.Movable tree={@tree} label="Zones, aisles and bays" on.move={drop(value)}>
+    <movable.Movable
+      tree={@tree}
+      label="Zones, aisles and bays"
+      class.is-framed={@keys.is_framed}
+      on.mount={@keys.listen(element)}
+      on.move={end_drag(value)}
+    >
       view text(row) {
         <BranchText branch={branch_at(row.id)} is_folded={row.is_open == false}/>
       }

@@ -211,6 +211,24 @@ test "the keys move the selected aisle after a refused drag, or a click that fol
   expect aisle_order(tab) == "Blue AB Green DC Amber EF" and first_bays(tab) == "A1 A2 A3 A4"
 }
 
+test "the keys move a line that she has framed, even after a refusal or an Undo" {
+  tab = open_page()
+  tab.click("Reverse")
+  tab.click(line("c2"))
+  for key in ["left", "alt+shift+left", "ctrl+z", "alt+shift+down"] { tab.press(key) }
+  expect aisle_order(tab) == "Blue AB Green DC Amber EF" and selected_lines(tab) == ["2.2"]
+}
+
+test "a refused drag doesn't unfold the selected bay inside it" {
+  tab = open_page()
+  tab.click(line("c2"))
+  tab.click("Fold the bays away")
+  drag(tab, "c", above, "blue")
+  expect notice(tab).starts_with("Refused") and bays_shown(tab) == ""
+  tab.press("alt+shift+down")
+  expect bays_shown(tab) == "C1 C3 C2 C4" and aisle_order(tab) == "Blue AB Green CD Amber EF"
+}
+
 test "a folded branch counts the stamps that it hides" {
   tab = open_page()
   fold(tab, "blue")
@@ -219,7 +237,7 @@ test "a folded branch counts the stamps that it hides" {
 
 test "with every zone folded, the button offers to show the bays" {
   tab = open_page()
-  for id in zone_ids { fold(tab, id) }
+  for zone in Zone.all { fold(tab, zone.name) }
   expect tab.is_visible("Show all the bays")
 }
 
