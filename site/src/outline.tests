@@ -89,6 +89,69 @@ test "a branch that's dragged up to the middle of a heading goes that far up" {
   expect aisle_order(tab) == "Amber EF Blue BA Green CD"
 }
 
+fn open_touch_page() -> BrowserTab {
+  tab = open_blank_tab()
+  tab.add_touch_screen()
+  tab.resize(390, 1400)
+  tab.set_reduced_motion(true)
+  tab.visit("/")
+  tab
+}
+
+fn shows_place_in(tab: BrowserTab, heading: Str) -> Bool {
+  tab.is_visible(css(".drop-inside [data-branch={heading}]"))
+}
+
+// The place has to show while the branch is held there.
+fn drop_on_heading(
+  tab: BrowserTab,
+  id: Str,
+  heading: Str,
+  by_finger: Bool = false,
+  share: F64 = inside,
+) {
+  if by_finger {
+    tab.finger_down(row(id), 150.0, 10.0)
+    wait(1s)
+    tab.finger_move(row(heading), 150.0, tab.bounding_box(row(heading)).height * share)
+    wait(50ms)
+  } else {
+    hold_over(tab, id, share, heading)
+  }
+
+  expect shows_place_in(tab, heading)
+  if by_finger { tab.finger_up() } else { tab.pointer_up() }
+  expect not shows_place_in(tab, heading)
+}
+
+test "a zone's last aisle goes first when it's dragged onto that zone's heading" {
+  set_time_limit(120s)
+  by_finger = each(false, true)
+  tab = if by_finger { open_touch_page() } else { open_page() }
+  if each(false, true) { tab.click("Fold the bays away") }
+  drop_on_heading(tab, "b", "blue", by_finger: by_finger)
+  expect aisle_order(tab) == "Blue BA Green CD Amber EF"
+  expect totals(tab) == ["7 → 7", "494 → 530 m +36"]
+  tab.click("Undo")
+  expect stored_sheet(tab) == Sheet.original() and tab.is_disabled("Undo")
+  drop_on_heading(tab, "f", "amber", by_finger: by_finger)
+  expect aisle_order(tab) == "Blue AB Green CD Amber FE"
+  expect totals(tab) == ["7 → 7", "494 → 512 m +18"]
+}
+
+test "an aisle's last bay goes first when it's dragged onto that aisle's heading, but not another's" {
+  tab = open_page()
+  drop_on_heading(tab, "c4", "c")
+  expect bays_shown(tab).contains("B4 C4 C1 C2 C3 D1")
+  expect totals(tab) == ["7 → 7", "494 → 512 m +18"]
+  drop_on_heading(tab, "c4", "c")
+  expect notice(tab) == "That’s where it already is."
+  drag(tab, "f4", inside, "a")
+  expect notice(tab) == "Refused Bay F4 has to stay in aisle F. The sheet is unchanged."
+  tab.click("Undo")
+  expect stored_sheet(tab) == Sheet.original() and tab.is_disabled("Undo")
+}
+
 test "a bay takes nothing into itself, so a drop on the middle of one isn't refused" {
   tab = open_page()
   drag(tab, "a", inside, "b4")
