@@ -545,3 +545,31 @@ test "whatever she did before, only the marked branch is moved, unfolded or scro
     }
   }
 }
+
+test "wherever it starts, a branch that's dragged up onto a heading that can hold it goes first" {
+  set_time_limit(120s)
+  (seed, by_finger) = each((u64(1), false), (u64(2), true), (u64(3), false))
+  var dice = random.new(seed)
+  sheet = random_sheet(seed)
+  tab = if by_finger { open_touch_page() } else { open_page() }
+  tab.store(:local, "sheet", json.encode(sheet.saved()))
+  tab.reload()
+  lines = lines_under(sheet, none, [])
+  sampled = Aisle.all[dice.below(Aisle.all.size)]
+  for at, heading in lines {
+    for branch in lines[at + 1..] {
+      match (heading, branch) {
+        (:zone(_), :aisle(_)) => {}
+        (:aisle(aisle), :bay(bay)) if aisle == sampled and bay.aisle == aisle => {}
+        else => continue
+      }
+
+      share = [0.3, inside, 0.7][dice.below(3)]
+      drop_on_heading(tab, id_of(branch), id_of(heading), by_finger: by_finger, share: share)
+      wanted = changes.applied(sheet, :move(Move { branch, into: heading, at: 0 }))
+      expect stored_sheet(tab) == wanted
+      if wanted != sheet { tab.click("Undo") }
+      expect stored_sheet(tab) == sheet and tab.is_disabled("Undo")
+    }
+  }
+}
