@@ -120,6 +120,8 @@ making the change all finish.
   the sheet, and rearranging the sheet never changes the orders.
 - **The keys move the selected branch,** or the line that she has since reached and framed with the
   keyboard. The outline doesn't unfold or scroll to a branch just because she moved it earlier.
+- **An aisle that's dragged up onto the middle of a zone's heading** goes first in that zone, and so
+  does a bay in its own aisle, wherever it started.
 - **After any move,** the branch's own line is wholly in view in the outline, with whatever hid it
   unfolded. Other folds stay as they are, and so do the buttons.
 - **Start over doesn't ask,** and resets only the sheet.
@@ -184,7 +186,7 @@ It's all in site/src.
 | From controls to moves, and their words | branches, changes |
 | Lemmas, and where a drop lands | proofs/sheet, proofs/listing, proofs/changes, proofs/picking |
 | The state | planner, replay |
-| The views | app, outline, outline_rows, outline_keys, outline_scroll, printout, move_bar, commands, orders, order_list, editor, tote_art, goods_art, floor_plan |
+| The views | app, outline, outline_rows, outline_drop, outline_keys, outline_scroll, printout, move_bar, commands, orders, order_list, editor, tote_art, goods_art, floor_plan |
 
 It uses Stet's look, tree_view with its movable, data_table, dialog, undo, menus, tooltips, shortcuts
 and icons. It leaves out sortable, which is for flat lists, and toasts, since the last change's effect

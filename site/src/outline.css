@@ -44,6 +44,10 @@ h2 { margin-inline-end: auto; line-height: 1 }
 /* Shift alone would frame a line that the keys won't move. */
 .tree:not(.is-framed) :global(.is-current[aria-selected=false]:not(.drop-inside)) { outline: none }
 
+/* This looks like the frame that the tree draws round any other heading. */
+.drop-frame { position: absolute; inset: 0; border: 2px solid var(--ring); pointer-events: none }
+.tree:not(.is-dragging) .drop-frame { display: none }
+
 footer {
   display: grid;
   grid-template-columns: 1fr 6rem;

@@ -11,6 +11,7 @@ import ./commands { CommandButtons, IconButton }
 import ./editor { EditSheet }
 import ./floor { Aisle }
 import ./move_bar { MoveBar }
+import ./outline_drop { own_heading_drop }
 import ./outline_keys { move_keys }
 import ./outline_rows { BranchText }
 import ./outline_scroll { show_line }
@@ -75,6 +76,7 @@ pub view Outline() {
   )
 
   live keys = move_keys(on.step: move_marked(value))
+  live own_heading = own_heading_drop()
 
   fn move_marked(step: movable.Step) {
     id = if @keys.is_framed { @tree.row(@tree.shown.current).id } else { row_id(planner.selected) }
@@ -122,11 +124,15 @@ pub view Outline() {
       tree={@tree}
       label="Zones, aisles and bays"
       class.is-framed={@keys.is_framed}
-      on.mount={@keys.listen(element)}
+      on.mount={
+        @keys.listen(element)
+        @own_heading.listen(element)
+      }
       on.move={end_drag(value)}
     >
       view text(row) {
         <BranchText branch={branch_at(row.id)} is_folded={row.is_open == false}/>
+        if @own_heading.offer?.into == branch_at(row.id) { <span class="drop-frame"></span> }
       }
     </movable.Movable>
     <Printout/>

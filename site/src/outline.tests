@@ -1,6 +1,6 @@
 import json
 import random
-import test_tabs { BrowserTab, css, open_blank_tab, role, wait }
+import test_tabs { BrowserTab, becomes_true, css, open_blank_tab, role, wait }
 import ./advice
 import ./branches { id_of, number_of, parent_of }
 import ./helpers {
@@ -16,6 +16,8 @@ with test_tabs
 const above = 0.1
 const inside = 0.5
 const below = 0.9
+
+const tree = css("[role=tree]")
 
 fn hold_over(tab: BrowserTab, id: Str, share: F64, target: Str) {
   tab.point_at(row(id), 150.0, 10.0)
@@ -89,17 +91,18 @@ test "a branch that's dragged up to the middle of a heading goes that far up" {
   expect aisle_order(tab) == "Amber EF Blue BA Green CD"
 }
 
+// A finger's rows are taller, and this window has room for them all.
 fn open_touch_page() -> BrowserTab {
   tab = open_blank_tab()
   tab.add_touch_screen()
-  tab.resize(390, 1400)
+  tab.resize(390, 2200)
   tab.set_reduced_motion(true)
   tab.visit("/")
   tab
 }
 
 fn shows_place_in(tab: BrowserTab, heading: Str) -> Bool {
-  tab.is_visible(css(".drop-inside [data-branch={heading}]"))
+  tab.is_visible(css(".drop-inside [data-branch={heading}], [data-branch={heading}] + .drop-frame"))
 }
 
 // The place has to show while the branch is held there.
@@ -150,6 +153,27 @@ test "an aisle's last bay goes first when it's dragged onto that aisle's heading
   expect notice(tab) == "Refused Bay F4 has to stay in aisle F. The sheet is unchanged."
   tab.click("Undo")
   expect stored_sheet(tab) == Sheet.original() and tab.is_disabled("Undo")
+}
+
+test "the last aisle stays if its drag is called off on its heading, or goes on from there" {
+  tab = open_page()
+  hold_over(tab, "b", inside, "blue")
+  expect shows_place_in(tab, "blue")
+  if each(true, false) { tab.press("escape") } else { tab.point_at(row("blue"), 900.0, 14.0) }
+  expect not shows_place_in(tab, "blue")
+  tab.pointer_up()
+  expect aisle_order(tab) == "Blue AB Green CD Amber EF" and tab.is_disabled("Undo")
+}
+
+test "the last aisle goes first when its heading is scrolled under the pointer" {
+  tab = open_page(390, 600)
+  tab.scroll_by(tree, 0.0, 100.0)
+  hold_over(tab, "b", inside, "a4")
+  tab.point_at(tree, 150.0, 14.0)
+  expect becomes_true(5s, () => shows_place_in(tab, "blue"))
+  wait(1s)
+  tab.pointer_up()
+  expect first_bays(tab) == "B1 B2 B3 B4"
 }
 
 test "a bay takes nothing into itself, so a drop on the middle of one isn't refused" {
@@ -258,7 +282,7 @@ test "moving a zone doesn't unfold a bay that was dragged earlier" {
 test "Undo and Redo don't scroll back to a bay that was dragged earlier" {
   tab = open_page(1366, 768)
   drag(tab, "a1", below, "a2")
-  tab.scroll_by(css("[role=tree]"), 0.0, 9999.0)
+  tab.scroll_by(tree, 0.0, 9999.0)
   tab.click(line("f"))
   for (button, bays) in [("Undo", "A1 A2 A3 A4"), ("Redo", "A2 A1 A3 A4")] {
     tab.click(button)
@@ -413,7 +437,7 @@ test "whichever button moves a branch, its line comes into view, and no other fo
     tab.click(line(id_of(moved)))
     var folded = fold_at_random(tab, seed)
     tab.resize(width, height)
-    tab.scroll_by(css("[role=tree]"), 0.0, F64(dice.below(3) * 100))
+    tab.scroll_by(tree, 0.0, F64(dice.below(3) * 100))
     if button == "Do it" { tab.click("Suggest") }
     tab.hover(button)
     place = tab.bounding_box("Up")
@@ -444,8 +468,6 @@ type Step = click | fold | fold_bays | drag | frame | move_by_keys | move_by_but
 // What she has done to the outline: the line that she selected, any that she has since framed with
 // the keyboard, and her folds.
 data Marks { selected: Branch = :aisle(:a), framed: Branch? = none, folded: List<Branch> = [] }
-
-const tree = css("[role=tree]")
 
 // Takes a step on a line that shows, and returns the branch that it moved, if any.
 fn take_step(tab: BrowserTab, step: Step, edit marks: Marks, edit dice: random.Rng) -> Branch? {
