@@ -81,6 +81,21 @@ test "Use the samples only fills in the text, and Cancel drops it" {
   expect box_names(tab) == sample_names
 }
 
+test "Ctrl+Z takes back Use the samples, and leaves the orders and the sheet alone" {
+  text = "Deli: A1x2 B1x2\nKiosk: A1 F2"
+  tab = open_page()
+  reverse_aisle(tab, "a")
+  tab.click("Edit orders")
+  tab.press("ctrl+a")
+  tab.paste(orders_field, text)
+  tab.click("Use the samples")
+  tab.press_in(orders_field, "ctrl+z")
+  expect tab.value(orders_field) == text
+  expect box_names(tab) == sample_names and helpers.first_bays(tab) == "A4 A3 A2 A1"
+  tab.click("Apply")
+  expect box_names(tab) == "Deli, Kiosk" and totals(tab) == ["3 → 3", "118 → 118 m"]
+}
+
 test "different orders withdraw a suggestion, and the same ones respelled leave it and Redo" {
   tab = open_page()
   apply_orders(tab, deli_and_kiosk)
