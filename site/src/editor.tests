@@ -1,3 +1,4 @@
+import random
 import test_tabs { BrowserTab, css }
 import ./helpers {
   aisle_order, apply_orders, apply_sheet, box_names, line, line_text, notice, open_page,
@@ -94,6 +95,33 @@ test "Ctrl+Z takes back Use the samples, and leaves the orders and the sheet alo
   expect box_names(tab) == sample_names and helpers.first_bays(tab) == "A4 A3 A2 A1"
   tab.click("Apply")
   expect box_names(tab) == "Deli, Kiosk" and totals(tab) == ["3 → 3", "118 → 118 m"]
+}
+
+test "whatever she has entered, one Ctrl+Z straight after Use the samples gives it back" {
+  set_time_limit(120s)
+  tab = open_page()
+  apply_orders(tab, "Inn: F1")
+  texts: List<Text> = [
+    "", "\n", "Deli: A1\n\n", " Café 🥐:\ta1 ", "Oops: G1", helpers.full_orders(200),
+  ]
+  for seed, text in texts + [order_book.write(helpers.random_book(1, 5))] {
+    var dice = random.new(seed)
+    for last_keys in ["", "x y backspace enter", "ctrl+a backspace"] {
+      tab.click("Edit orders")
+      if not text.is_empty() {
+        tab.press("ctrl+a")
+        tab.paste(orders_field, text)
+      }
+
+      for key in last_keys.words() { tab.press(key) }
+      hers = tab.value(orders_field)
+      for _ in 0..=dice.below(2) { tab.click("Use the samples") }
+      expect tab.value(orders_field) == order_book.write(order_book.samples)
+      tab.press("ctrl+z")
+      expect tab.value(orders_field) == hers and box_names(tab) == "Inn"
+      tab.click("Cancel")
+    }
+  }
 }
 
 test "different orders withdraw a suggestion, and the same ones respelled leave it and Redo" {
