@@ -138,6 +138,8 @@ making the change all finish.
   and `Green: D4` aren't.
 - **Applying a different sheet** is one step of Undo, is saved, and shows its effect as a move does.
   The same sheet is no step. Text that can't be used is refused as bad orders are.
+- **Use the samples** can be taken back. One Ctrl+Z, or Cmd+Z, straight after it restores her text,
+  and leaves the applied orders and the sheet alone.
 - **A refused line** is brought into view and marked, in both editors.
 - **An order's totes are numbered** as they're filled, if there are several.
 - **Long stamps shrink** only on a narrow sheet.

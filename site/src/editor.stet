@@ -1,4 +1,5 @@
 // The dialog in which the orders or the sheet are typed or pasted.
+import browser
 import icons { Icon }
 import widgets/dialog
 import ./order_book
@@ -63,8 +64,17 @@ view Editor(subject: Subject, on.close) {
     if line is not none { Window.scroll_into_view("bad-line") }
   }
 
+  // Replaces the text as her typing would. Setting `@text` would bypass the field's own Undo.
+  fn enter(text: Str) {
+    field = document.element("textarea#editor-text")
+    field.focus()
+    if text == @text { return }
+    field.select()
+    if not document.exec_command(:insert_text, text) { @text = text }
+  }
+
   fn use_samples() {
-    @text = order_book.write(order_book.samples)
+    enter(order_book.write(order_book.samples))
     @problem = ""
     @bad_line = none
   }
@@ -81,6 +91,7 @@ view Editor(subject: Subject, on.close) {
           if @bad_line is some(number) { <mark id="bad-line">"{number}"</mark> }
         </div>
         <textarea
+          id="editor-text"
           aria-label={subject.label}
           aria-describedby="editor-hint editor-problem"
           aria-invalid={@bad_line is not none}
