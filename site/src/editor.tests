@@ -72,6 +72,16 @@ test "a refusal keeps her text, the orders, the sheet, Undo and Redo" {
   expect tab.is_disabled("Undo")
 }
 
+test "a tab in a name is a space, so it can't make two orders that look alike" {
+  tab = open_page()
+  apply_orders(tab, "Deli One: A1\nDeli\tOne: B1")
+  expect problem(tab) == "Refused Line 2: There’s already an order named “Deli One”."
+  tab.click("Cancel")
+  apply_orders(tab, "Deli\tOne:\tA1\ndeli one: B1")
+  tab.click("Edit orders")
+  expect tab.value(orders_field) == "Deli One: A1\ndeli one: B1"
+}
+
 test "Use the samples only fills in the text, and Cancel drops it" {
   tab = open_page()
   apply_orders(tab, deli_and_kiosk)

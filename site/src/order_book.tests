@@ -14,6 +14,9 @@ test tidied {
   " \n\n"                             => "There are no orders. Enter at least one."
   "Deli: A1\n\nKiosk: G1\nInn"        => "Line 3: “G1” isn’t a bay. The aisles are A to F, and their bays 1 to 4."
   "Deli: A1\n Deli : B1\nInn"         => "Line 2: There’s already an order named “Deli”."
+  "Deli One: A1\nDeli\tOne: B1"       => "Line 2: There’s already an order named “Deli One”."
+  "Deli\tOne:\tA1\ndeli one: B1"      => "Deli One: A1\ndeli one: B1"
+  "Deli One: A1\nDeli\t\tOne: B1"     => "Deli One: A1\nDeli  One: B1"
   "Deli: A1x0"                        => "Line 1: “A1x0” needs a whole number after the x, from 1 up."
   "Deli: A1x20 B1x5"                  => "Line 1: The order has more than 24 cases."
   "Deli: ,"                           => "Line 1: There are no bays after the colon."
