@@ -65,6 +65,11 @@ pub fn parse(text: Str) -> OrderBook {
   spec entered = text.lines().filter(line => not is_blank(line))
   claim if succeeds { are_read_from(result.orders, entered) }
 
+  // No name has a tab, which would look like a space.
+  claim if succeeds {
+    every order in result.orders { not order.name.has('\t') }
+  }
+
   var orders = List<Order>()
   for index, line in text.lines() {
     if is_blank(line) { continue }

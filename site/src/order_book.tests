@@ -62,3 +62,26 @@ test "any name that's taken reads back" (name: Text) {
   book = parse("{name}: A1") catch _ { return }
   expect parse(write(book)) == book
 }
+
+// The accent joins a space into one character, but not a tab, which matters in the longest name.
+table Piece | text: Str {
+  word      | "Deli"
+  long_word | "abcdefghijklmnopqrstuvwxyz"
+  space     | " "
+  tab       | "\t"
+  accent    | "\t\u{301}"
+}
+
+type Name = List<Piece> where it.size <= 4
+
+test "text with tabs gives the same orders or refusal as with a space for each" (
+  lines: List<(Name, Piece)>,
+) {
+  text = lines
+    .map(((name, gap)) => "Inn{name.map(piece => piece.text).join("")}x:{gap.text}A1\tB1")
+    .join("\n")
+
+  spaced = text.replace("\t", " ")
+  expect tidied(text) == tidied(spaced)
+  expect tidied("{text}\n\t\n{spaced}") == tidied("{spaced}\n \n{spaced}")
+}
