@@ -49,7 +49,7 @@ These are proved, for every sheet that any changes can lead to, and any orders:
   Any other passes the changed sheet on to be saved, and the old one to Undo.
 - **Orders.** There are always 1 to 200, with different names, each of 1 to 24 cases. Saved orders
   are checked for that as they're read. Text that's taken gives one order for each line that isn't
-  blank, in the same order.
+  blank, in the same order, and no name with a tab in it.
 - **A sheet's text.** If it's taken, every line that isn't blank counts. The bays that it names are
   picked in its order, under the zones that it gives. The other zones follow, and the other bays stay
   in their zones after those named, both in their present order.
@@ -109,6 +109,8 @@ making the change all finish.
   or commas, in capitals or not, and one that's named twice adds up. There are 1 to 200 orders, each
   of 1 to 24 cases. Names are trimmed, have 1 to 30 characters, and can't repeat exactly. Anything
   else is refused whole, at its first bad line, and her text stays.
+- **Each tab inside a name becomes one space.** Names that differ in any other way, such as capitals,
+  are different. Orders that were saved with tabs still open, and keep them until they're next applied.
 - **A tote holds six cases,** which go in by the route's order. An order's totes share one walk, with
   one stop at each bay.
 - **Stamps go by shared totes.** Two bays that share no tote don't stamp each other.
@@ -152,7 +154,7 @@ making the change all finish.
 - The picker stops only at an order's bays.
 - The line under the sheet gives the last move's own effect. It doesn't compare different orders.
 - A name ends at its line's first colon, so two lines that ran together are refused. Its characters
-  are counted as a reader sees them. A tab counts as a space.
+  are counted as a reader sees them.
 - Orders are the same if they have the same names and cases, line for line, however they were spelled.
   Edit orders writes each one's bays from A1 to F4, whatever the sheet.
 - A sheet's text can't name a bay twice, and a zone is just `Blue`, `Green` or `Amber`. A line that a

@@ -18,7 +18,8 @@ pub Order is Json
 
 pub fn Order.cases_of(self, bay: Bay) -> Count { @counts[Int(bay)] }
 
-// A name with a colon or a line break couldn't be opened as text and applied again.
+// A name with a colon or a line break couldn't be opened as text and applied again. A tab is
+// allowed, since orders that were saved with one have to open.
 fn is_name(text: Str) -> Bool {
   1 <= unicode.grapheme_count(text) <= max_name_length
     and unicode.trim(text) == text
@@ -97,7 +98,8 @@ fn parse_next(earlier: [Order], line: Str) -> Order {
 
 fn parse_line(line: Str) -> Order {
   (before, some(bays)) = line.cut(':') else fail Fault.no_colon
-  name = unicode.trim(before)
+  spaced = before.replace("\t", " ")
+  name = unicode.trim(spaced)
   if name.is_empty() { fail Fault.no_name }
   if not is_name(name) { fail Fault.long_name }
 

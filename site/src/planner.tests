@@ -172,6 +172,19 @@ test "a sheet that was saved before there were orders opens with the samples" {
   expect notice(tab).starts_with("Drag a zone")
 }
 
+test "orders that were saved with tabs in their names still open" {
+  tab = open_page()
+  saved = json.encode(order_book.parse("Deli One: A1\nDeli_One: B1")).replace("_", `\t`)
+  tab.store(:local, "orders", saved)
+  tab.reload()
+  expect tab.count(css(".order")) == 2 and notice(tab).starts_with("Drag a zone")
+  tab.click("Edit orders")
+  expect tab.value(orders_field) == "Deli One: A1\nDeli\tOne: B1"
+  tab.click("Apply")
+  expect tab.has_text(css("#editor-problem"), "Line 2: There’s already")
+  expect tab.stored(:local, "orders") == saved
+}
+
 test "another tab's orders show here, and clear Undo and the suggestion" {
   tab = open_page()
   for button in ["Down", "Suggest", "Edit orders"] { tab.click(button) }
