@@ -113,7 +113,8 @@ pub fn box_names(tab: BrowserTab) -> Text { tab.texts(css(".order h2")).join(", 
 // Folds about half of the aisles, and then about half of the zones, and returns those.
 pub fn fold_at_random(tab: BrowserTab, seed: u64) -> ignorable List<Branch> {
   var dice = random.new(seed), folded = List<Branch>()
-  for branch in Aisle.all.map(aisle => Branch.aisle(aisle)) + Zone.all.map(zone => Branch.zone(zone)) {
+  for branch in Aisle.all.map(aisle => Branch.aisle(aisle))
+      + Zone.all.map(zone => Branch.zone(zone)) {
     if dice.below(2) != 0 { continue }
     fold(tab, branches.id_of(branch))
     folded.push(branch)

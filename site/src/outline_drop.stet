@@ -1,5 +1,5 @@
-// The one drop that the tree doesn't offer. It takes the middle of a heading to mean the end of that
-// branch, so it sees nothing to do there for an aisle or a bay that's already last.
+// The one drop that the tree doesn't offer. It takes the middle of a heading to mean the end of
+// that branch, so it sees nothing to do there for an aisle or a bay that's already last.
 import browser
 import ./branches
 import ./changes

@@ -21,7 +21,8 @@ fn goes_to_line(key: KeyboardEvent) -> Bool {
 }
 
 pub helper move_keys(on.step: movable.Step) {
-  // Whether she has reached the tree's current line with the keyboard, since she last pointed at it.
+  // Whether she has reached the tree's current line with the keyboard, since she last pointed at
+  // it.
   pub var is_framed = false
 
   pub fn listen(tree: HTMLElement) {

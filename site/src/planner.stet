@@ -127,13 +127,13 @@ fn carry_out(change: Change) {
   }
 
   @history.record(@plan)
-  @move_count += 1
   @selected = match change {
     :move(move) => move.branch
     :reverse(aisle) => :aisle(aisle)
   }
 
   switch_to(Plan { ..@plan, sheet: after.saved() }, changes.describe(change, after))
+  @move_count += 1
 }
 
 pub fn suggest() {
