@@ -469,7 +469,8 @@ type Step = click | fold | fold_bays | drag | frame | move_by_keys | move_by_but
 // the keyboard, and her folds.
 data Marks { selected: Branch = :aisle(:a), framed: Branch? = none, folded: List<Branch> = [] }
 
-// Takes a step on a line that shows, and returns the branch that it moved, if any.
+// Takes a step on a line that shows, and returns the branch that the outline should follow. That's
+// the one that she moved, or the selected aisle if Undo or Redo took it to another zone.
 fn take_step(tab: BrowserTab, step: Step, edit marks: Marks, edit dice: random.Rng) -> Branch? {
   sheet = stored_sheet(tab)
   lines = lines_under(sheet, none, marks.folded)
@@ -503,7 +504,7 @@ fn take_step(tab: BrowserTab, step: Step, edit marks: Marks, edit dice: random.R
     :drag => {
       target = lines[(Int(at) + dice.below(13) - 6).clamp(0, lines.size - 1)]
       for it in [target, branch] { tab.hover(row(id_of(it))) }
-      drag(tab, id_of(branch), above, id_of(target))
+      drag(tab, id_of(branch), [above, inside, below][dice.below(3)], id_of(target))
       if stored_sheet(tab) != sheet { return branch }
     }
     :frame => {
@@ -558,7 +559,11 @@ test "whatever she did before, only the marked branch is moved, unfolded or scro
       if moved is some(branch) {
         marks = Marks { selected: branch, folded: marks.folded }
         unfold_above(edit marks.folded, sheet, branch)
-        expect is_in_view(tab, id_of(branch), 768)
+        if step is :undo | :redo {
+          expect tab.bounding_box(row(id_of(branch))).overlaps(tab.bounding_box(tree))
+        } else {
+          expect is_in_view(tab, id_of(branch), 768)
+        }
       }
 
       expect shows_just(tab, sheet, marks.folded)
