@@ -85,6 +85,11 @@ The proofs stop at the browser and at the facts of the warehouse. These are only
   orders, and "before" from the original sheet.
 - Which place the pointer is over, which move a button or a key asks for, and that each control
   passes its change on. Up and Down are compared with cutting and pasting lines of shuffled sheets.
+- That the keys move only the marked branch, that a moved branch comes into view, and that nothing
+  else unfolds. Long random sessions are compared with what she has selected, framed and folded.
+  Drops up onto a heading are tried on shuffled sheets, by mouse and finger.
+- That text with tabs reads as it does with spaces, and that Ctrl+Z takes back Use the samples. That's
+  the browser's own Undo, and Cmd+Z hasn't been tried on a Mac.
 - That the right sheet and orders are written, that the page then shows them, that another tab's
   changes and damaged saves are noticed, that Apply is one step, and where Undo and Redo lead. Long
   mixed sessions are compared with a plain list of sheets and orders.
@@ -196,3 +201,7 @@ It uses Stet's look, tree_view with its movable, data_table, dialog, undo, menus
 and icons. It leaves out sortable, which is for flat lists, and toasts, since the last change's effect
 should stay on the sheet to be read. It also leaves out code_view's CodeField, which keeps Tab until
 Escape is pressed. In a dialog that closes it, so the keys could never reach Apply.
+
+The outline adds to movable in three places. outline_keys chooses the branch that the keys move,
+outline_drop offers the one drop that movable doesn't, and outline_scroll shows a moved line. They go
+by the tree's class names, so run the outline's tests after a change of toolchain.
