@@ -113,3 +113,19 @@ test "where the window cuts off the outline's end, the page scrolls to show a ba
   tab.click("Down")
   expect selected_lines(tab) == ["3.2.4"] and is_in_view(tab, "f3", 340)
 }
+
+test "at any width, the buttons stay put when a move leaves nothing crushed, or something again" {
+  set_time_limit(120s)
+  tab = open_page()
+  helpers.apply_orders(tab, "Deli: A1 B1")
+  for width in [320, 360, 375, 390, 412, 600, 768, 1024, 1366] {
+    tab.resize(width, 800)
+    tab.scroll_by(css(".move-bar"), 0.0, -9999.0)
+    place = tab.bounding_box("Down")
+    for button in ["Down", "Up"] {
+      tab.click(button)
+      expect tab.is_visible("Nothing crushed") == (button == "Down")
+      expect tab.bounding_box("Down") == place
+    }
+  }
+}
