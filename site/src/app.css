@@ -13,9 +13,10 @@ main { min-height: 100dvh; background: var(--concrete); color: var(--ink) }
   border-image: repeating-linear-gradient(-45deg, var(--safety-yellow) 0 12px, var(--ink) 12px 24px) 6;
 }
 
-hgroup { flex: 1 1 24rem }
+hgroup { flex: 1 1 24rem; display: grid; gap: 0 }
 h1 { font-size: 1.7rem; color: var(--safety-yellow) }
-.goal { margin: 0; color: inherit }
+.goal { grid-area: 2 / 1; margin: 0; color: inherit }
+.goal.met { visibility: hidden }
 
 .goal .stamp {
   display: inline-block;

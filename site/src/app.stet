@@ -41,11 +41,13 @@ view Page() {
 view Goal() {
   live saving = planner.original_score.metres - planner.score.metres
 
-  <p class="goal">
-    if planner.score.crushed > 0 {
-      "What’s picked first lies at the bottom. "
-      "Rearrange the walk until nothing heavy lands on anything fragile."
-    } else {
+  // This keeps its room once it's met, or the buttons below would move from under her finger.
+  <p class="goal" class.met={planner.score.crushed == 0}>
+    "What’s picked first lies at the bottom. "
+    "Rearrange the walk until nothing heavy lands on anything fragile."
+  </p>
+  if planner.score.crushed == 0 {
+    <p class="goal">
       <span class="stamp">"Nothing crushed"</span>
       if @saving > 0 {
         " And the walk is {@saving} m shorter than before. That’s a sheet worth pinning up."
@@ -53,6 +55,6 @@ view Goal() {
         " Now, can you also make the walk shorter than it was?"
         if planner.has_samples { " It can be done." }
       }
-    }
-  </p>
+    </p>
+  }
 }
