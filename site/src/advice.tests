@@ -1,21 +1,12 @@
 import test_tabs { css, wait }
-import ./helpers { aisle_order, notice, open_page, random_book, reverse_aisle, totals }
-
-fn shuffled(steps: [Change]) -> Sheet {
-  var sheet = Sheet.original()
-  for change in steps {
-    sheet = changes.applied(sheet, change) catch _ { continue }
-  }
-
-  sheet
-}
+import ./helpers { aisle_order, notice, open_page, random_book, reverse_aisle, sheet_after, totals }
 
 test "no change beats the advice, which does what it says" (
   earlier: [Change; 12],
   rivals: [Change; 20],
   seed: u64?,
 ) {
-  sheet = shuffled(earlier)
+  sheet = sheet_after(earlier)
   book = if seed is some(drawn) { random_book(drawn, 3) } else { order_book.samples }
   advice = best_change(sheet, book)
   if advice is some(found) { expect changes.applied(sheet, found.change) == found.after }

@@ -1,8 +1,7 @@
-import json
 import test_tabs { css }
 import ./floor { Bay }
 import ./goods { good_in }
-import ./helpers { apply_orders, fold_at_random, open_page, random_sheet, stack }
+import ./helpers { apply_orders, fold_at_random, open_page, random_sheet, reload_with, stack }
 import ./order_book { samples }
 import ./picking
 
@@ -88,8 +87,7 @@ test "however a sheet is folded, it's printed line for line as it reads unfolded
   set_time_limit(120s)
   seed: u64 = each(1, 2, 3)
   tab = open_page()
-  tab.store(:local, "sheet", json.encode(random_sheet(seed).saved()))
-  tab.reload()
+  reload_with(tab, random_sheet(seed))
   unfolded = tab.texts(css(".line"))
   fold_at_random(tab, seed)
   folded = tab.texts(css(".line"))
@@ -114,8 +112,7 @@ test "on a shuffled sheet, the totes, stamps and figures follow the lines as the
   set_time_limit(120s)
   sheet = random_sheet(each(1, 2, 3, 4))
   tab = open_page()
-  tab.store(:local, "sheet", json.encode(sheet.saved()))
-  tab.reload()
+  reload_with(tab, sheet)
   drawn = tab.texts(css(".line .bay-code")).filter_map(code => Bay.from_name(code.lower_ascii()))
   expect drawn == sheet.route()
 

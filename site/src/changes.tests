@@ -1,4 +1,4 @@
-import ./helpers { random_sheet }
+import ./helpers { random_sheet, sheet_after }
 
 test "a step stops at the ends of the sheet, and at the ends of a bay's aisle" {
   sheet = Sheet.original()
@@ -11,11 +11,7 @@ test "a step is never refused, and the opposite step undoes it" (
   branch: Branch,
   way: Way,
 ) {
-  var sheet = Sheet.original()
-  for change in earlier {
-    sheet = applied(sheet, change) catch _ { continue }
-  }
-
+  sheet = sheet_after(earlier)
   there = step(sheet, branch, way) else return
   stepped = applied(sheet, :move(there))
   expect stepped != sheet

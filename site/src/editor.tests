@@ -2,7 +2,7 @@ import random
 import test_tabs { BrowserTab, css }
 import ./helpers {
   aisle_order, apply_orders, apply_sheet, box_names, line, line_text, notice, open_page,
-  orders_field, reverse_aisle, sheet_field, totals,
+  orders_field, paste_over, reverse_aisle, sheet_field, totals,
 }
 
 with test_tabs
@@ -97,8 +97,7 @@ test "Ctrl+Z takes back Use the samples, and leaves the orders and the sheet alo
   tab = open_page()
   reverse_aisle(tab, "a")
   tab.click("Edit orders")
-  tab.press("ctrl+a")
-  tab.paste(orders_field, text)
+  paste_over(tab, orders_field, text)
   tab.click("Use the samples")
   tab.press_in(orders_field, "ctrl+z")
   expect tab.value(orders_field) == text
@@ -118,11 +117,7 @@ test "whatever she has entered, one Ctrl+Z straight after Use the samples gives 
     var dice = random.new(seed)
     for last_keys in ["", "x y backspace enter", "ctrl+a backspace"] {
       tab.click("Edit orders")
-      if not text.is_empty() {
-        tab.press("ctrl+a")
-        tab.paste(orders_field, text)
-      }
-
+      if not text.is_empty() { paste_over(tab, orders_field, text) }
       for key in last_keys.words() { tab.press(key) }
       hers = tab.value(orders_field)
       for _ in 0..=dice.below(2) { tab.click("Use the samples") }
@@ -314,8 +309,7 @@ test "a refused line is brought into view and marked, in both editors and on a p
   )
   tab = open_page()
   tab.click(button)
-  tab.press("ctrl+a")
-  tab.paste(field, text)
+  paste_over(tab, field, text)
   for (width, height) in [(1400, 900), (340, 640), (740, 340)] {
     tab.resize(width, height)
     for distance in [-9999.0, 9999.0] {

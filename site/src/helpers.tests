@@ -2,6 +2,7 @@ import json
 import random
 import test_tabs { BrowserTab, css, open_blank_tab }
 import ./branches
+import ./changes { Change }
 import ./floor { Aisle, Bay }
 import ./order_book { OrderBook }
 import ./sheet { Branch, Saved, Sheet, Zone }
@@ -17,6 +18,16 @@ pub fn random_sheet(seed: u64) -> Sheet {
   for edit aisles in saved.zone_aisles { dice.shuffle(edit aisles) }
   for edit bays in saved.aisle_bays { dice.shuffle(edit bays) }
   Sheet.restore(saved) else panic("a shuffled sheet keeps the rules")
+}
+
+// The original sheet after these changes, less any that are refused.
+pub fn sheet_after(steps: [Change]) -> Sheet {
+  var sheet = Sheet.original()
+  for change in steps {
+    sheet = changes.applied(sheet, change) catch _ { continue }
+  }
+
+  sheet
 }
 
 // The orders are of every size, and draw on few enough bays that some repeat.
@@ -39,10 +50,16 @@ pub fn full_orders(size: Size) -> Text {
 }
 
 // The outline only draws the rows near the screen, so the usual window is tall enough for all.
-pub fn open_page(width: Int = 1400, height: Int = 1400) -> BrowserTab {
+pub fn open_page(
+  width: Int = 1400,
+  height: Int = 1400,
+  has_touch: Bool = false,
+  is_animated: Bool = false,
+) -> BrowserTab {
   tab = open_blank_tab()
+  if has_touch { tab.add_touch_screen() }
   tab.resize(width, height)
-  tab.set_reduced_motion(true)
+  tab.set_reduced_motion(not is_animated)
   tab.visit("/")
   tab
 }
@@ -86,21 +103,36 @@ pub fn reverse_aisle(tab: BrowserTab, id: Str) {
 }
 
 pub const orders_field = "Orders, one to a line"
+pub const sheet_field = "Zones, one to a line"
 
-pub fn apply_orders(tab: BrowserTab, text: Str) {
-  tab.click("Edit orders")
+// Replaces all the text of the editor that has just been opened.
+pub fn paste_over(tab: BrowserTab, field: Str, text: Str) {
   tab.press("ctrl+a")
-  tab.paste(orders_field, text)
+  tab.paste(field, text)
+}
+
+fn apply_text(tab: BrowserTab, button: Str, field: Str, text: Str) {
+  tab.click(button)
+  paste_over(tab, field, text)
   tab.click("Apply")
 }
 
-pub const sheet_field = "Zones, one to a line"
+pub fn apply_orders(tab: BrowserTab, text: Str) {
+  apply_text(tab, "Edit orders", orders_field, text)
+}
 
 pub fn apply_sheet(tab: BrowserTab, text: Str) {
-  tab.click("Sheet as text")
-  tab.press("ctrl+a")
-  tab.paste(sheet_field, text)
-  tab.click("Apply")
+  apply_text(tab, "Sheet as text", sheet_field, text)
+}
+
+// Saves the sheet as another tab would.
+pub fn store_sheet(tab: BrowserTab, sheet: Sheet, is_heard: Bool = true) {
+  tab.store(:local, "sheet", json.encode(sheet.saved()), is_heard: is_heard)
+}
+
+pub fn reload_with(tab: BrowserTab, sheet: Sheet) {
+  store_sheet(tab, sheet)
+  tab.reload()
 }
 
 pub fn stored_sheet(tab: BrowserTab) -> Sheet {

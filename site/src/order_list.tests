@@ -1,4 +1,4 @@
-import test_tabs { BrowserTab, css, open_blank_tab, role, wait }
+import test_tabs { BrowserTab, css, role, wait }
 import ./helpers {
   apply_orders, box_names, full_orders, line_text, notice, open_page, reverse_aisle, stack, totals,
 }
@@ -37,11 +37,7 @@ test "the list is one stop for Tab, and the arrows choose in it" {
 }
 
 test "a finger chooses an order, and walks it" {
-  tab = open_blank_tab()
-  tab.add_touch_screen()
-  tab.set_reduced_motion(true)
-  tab.resize(390, 800)
-  tab.visit("/")
+  tab = open_page(390, 800, has_touch: true)
   tab.set_frame_rate(10)
   apply_orders(tab, five_orders)
   tab.tap("Deli")

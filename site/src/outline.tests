@@ -1,11 +1,11 @@
-import json
 import random
-import test_tabs { BrowserTab, becomes_true, css, open_blank_tab, role, wait }
+import test_tabs { BrowserTab, becomes_true, css, role, wait }
 import ./advice
 import ./branches { id_of, number_of, parent_of }
 import ./helpers {
   aisle_order, apply_orders, bays_shown, first_bays, fold, fold_at_random, is_in_view, line,
-  line_text, notice, open_page, random_sheet, row, selected_lines, stored_sheet, totals,
+  line_text, notice, open_page, random_sheet, reload_with, row, selected_lines, stored_sheet,
+  totals,
 }
 import ./order_book
 import ./sheet { Move }
@@ -91,14 +91,9 @@ test "a branch that's dragged up to the middle of a heading goes that far up" {
   expect aisle_order(tab) == "Amber EF Blue BA Green CD"
 }
 
-// A finger's rows are taller, and this window has room for them all.
-fn open_touch_page() -> BrowserTab {
-  tab = open_blank_tab()
-  tab.add_touch_screen()
-  tab.resize(390, 2200)
-  tab.set_reduced_motion(true)
-  tab.visit("/")
-  tab
+// A finger's rows are taller, and need a taller window to show them all.
+fn open_whole_sheet(by_finger: Bool) -> BrowserTab {
+  if by_finger { open_page(390, 2200, has_touch: true) } else { open_page() }
 }
 
 fn shows_place_in(tab: BrowserTab, heading: Str) -> Bool {
@@ -130,7 +125,7 @@ fn drop_on_heading(
 test "a zone's last aisle goes first when it's dragged onto that zone's heading" {
   set_time_limit(120s)
   by_finger = each(false, true)
-  tab = if by_finger { open_touch_page() } else { open_page() }
+  tab = open_whole_sheet(by_finger)
   if each(false, true) { tab.click("Fold the bays away") }
   drop_on_heading(tab, "b", "blue", by_finger: by_finger)
   expect aisle_order(tab) == "Blue BA Green CD Amber EF"
@@ -356,10 +351,7 @@ test "with the bays folded away, aisles are dragged and stay folded" {
 }
 
 test "a finger rests on an aisle to drag it, and an interrupted touch moves nothing" {
-  tab = open_blank_tab()
-  tab.add_touch_screen()
-  tab.resize(390, 900)
-  tab.visit("/")
+  tab = open_page(390, 900, has_touch: true, is_animated: true)
   tab.finger_down(row("b"), 150.0, 10.0)
   wait(1s)
   tab.finger_move(row("a"), 150.0, each(2.0, tab.bounding_box(row("a")).height * inside))
@@ -425,8 +417,7 @@ test "whichever button moves a branch, its line comes into view, and no other fo
     seed = u64(width + round)
     var dice = random.new(seed)
     sheet = random_sheet(seed)
-    tab.store(:local, "sheet", json.encode(sheet.saved()))
-    tab.reload()
+    reload_with(tab, sheet)
     movers = lines_under(sheet, none, []).filter(branch => match button {
       "Up" => changes.step(sheet, branch, :up) is not none
       "Down" => changes.step(sheet, branch, :down) is not none
@@ -578,9 +569,8 @@ test "wherever it starts, a branch that's dragged up onto a heading that can hol
   (seed, by_finger) = each((u64(1), false), (u64(2), true), (u64(3), false))
   var dice = random.new(seed)
   sheet = random_sheet(seed)
-  tab = if by_finger { open_touch_page() } else { open_page() }
-  tab.store(:local, "sheet", json.encode(sheet.saved()))
-  tab.reload()
+  tab = open_whole_sheet(by_finger)
+  reload_with(tab, sheet)
   lines = lines_under(sheet, none, [])
   sampled = Aisle.all[dice.below(Aisle.all.size)]
   for at, heading in lines {

@@ -5,7 +5,7 @@ import ./branches
 import ./floor { Aisle, Bay }
 import ./helpers {
   aisle_order, box_names, first_bays, line, notice, open_page, orders_field, random_sheet,
-  reverse_aisle, sheet_field, stored_sheet, totals,
+  reverse_aisle, sheet_field, store_sheet, stored_sheet, totals,
 }
 import ./order_book { samples }
 import ./sheet { Zone }
@@ -73,7 +73,7 @@ test "a sheet that's erased from the storage gives way to the original" {
 // A tab that's frozen in the background doesn't hear what the others save.
 fn save_unheard(tab: BrowserTab, sheet: Sheet) {
   tab.hide()
-  tab.store(:local, "sheet", json.encode(sheet.saved()), is_heard: false)
+  store_sheet(tab, sheet, is_heard: false)
   tab.show()
 }
 
@@ -244,7 +244,7 @@ test "a sheet's text in a tab that's behind waits for a second press, and builds
   tab.click("Sheet as text")
   tab.type(sheet_field, text)
   is_heard = each(true, false)
-  tab.store(:local, "sheet", json.encode(sheet.saved()), is_heard: is_heard)
+  store_sheet(tab, sheet, is_heard: is_heard)
   tab.store(:local, "orders", json.encode(orders), is_heard: is_heard)
   if is_heard { wait(1s) } else { tab.click("Apply") }
   expect stored_sheet(tab) == sheet and tab.value(sheet_field) == text

@@ -45,7 +45,8 @@ test "a sheet's own text gives that sheet, whichever it's applied to" (seed: u64
   expect applied(random_sheet(other), write(sheet)) == sheet
 }
 
-// The ticket's rule, done on paper: the text that's wanted, or none if it isn't any sheet's.
+// Applying lines, done on paper. The zones and bays that are named come first, and the rest follow
+// in their present order, each bay in its present zone. Returns none if that splits an aisle.
 fn wanted_text(sheet: Sheet, given: [Line]) -> Text? {
   var zones = given.map(line => line.zone), lines = List<Text>(), aisles = List<Aisle>()
   for zone in sheet.zones {
