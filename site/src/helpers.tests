@@ -68,14 +68,6 @@ pub fn line(id: Str) -> Text { css("[data-branch={id}]") }
 
 pub fn row(id: Str) -> Text { css("[role=treeitem]:has([data-branch={id}])") }
 
-// Whether the branch's whole line shows, within both the outline and the window.
-pub fn is_in_view(tab: BrowserTab, id: Str, window_height: Int) -> Bool {
-  if not tab.is_visible(row(id)) { return false }
-  (box, outline) = (tab.bounding_box(row(id)), tab.bounding_box(css("[role=tree]")))
-  max(outline.y, 0.0) <= box.y
-    and box.y + box.height <= min(outline.y + outline.height, F64(window_height))
-}
-
 pub fn line_text(tab: BrowserTab, id: Str) -> Text { tab.texts(line(id)).join("|") }
 
 // The sheet in brief, such as "Blue AB Green CD Amber EF".
