@@ -24,6 +24,12 @@ test tidied {
   "A1 B1"                             => "Line 1: There’s no colon. Write a name, a colon, and then the bays."
 }
 
+test "a line with two faults is refused for the first that's met" {
+  expect tidied("Deli: A1x20 B1x5 G1").starts_with("Line 1: “G1” isn’t a bay.")
+  expect tidied("Deli: A1x25 G1") == "Line 1: The order has more than 24 cases."
+  expect tidied("Deli: A1\nDeli: A1x0").starts_with("Line 2: “A1x0” needs a whole number")
+}
+
 test "a count is digits alone, and at least 1" {
   word = "A1x{each("", "00", "-1", "+1", "1.5", "2x2", "٣")}"
   expect parse("Deli: {word}") fails BadOrders.line(1, :bad_count(_))

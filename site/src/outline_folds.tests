@@ -1,7 +1,11 @@
 import test_tabs { css }
-import ./helpers { aisle_order, bays_shown, fold, fold_at_random, line, notice, open_page, totals }
-import ./outline_helpers { above, below, drag }
-import ./sheet { Zone }
+import ./floor { Aisle }
+import ./helpers {
+  aisle_order, apply_orders, apply_sheet, bays_shown, fold, fold_at_random, line, line_text, notice,
+  open_page, selected_lines, stored_sheet, totals,
+}
+import ./outline_helpers { above, below, drag, inside, shows_just }
+import ./sheet { Sheet, Zone }
 
 with test_tabs
 
@@ -56,4 +60,46 @@ test "a refused drag doesn't unfold the selected bay inside it" {
   expect notice(tab).starts_with("Refused") and bays_shown(tab) == ""
   tab.press("alt+shift+down")
   expect bays_shown(tab) == "C1 C3 C2 C4" and aisle_order(tab) == "Blue AB Green CD Amber EF"
+}
+
+test "a folded aisle stays folded through two drags and their Undo" {
+  tab = open_page()
+  fold(tab, "d")
+  drag(tab, "d", above, "a")
+  expect aisle_order(tab) == "Blue DAB Green C Amber EF"
+  expect totals(tab) == ["7 → 7", "494 → 602 m +108"]
+  expect shows_just(tab, stored_sheet(tab), [:aisle(:d)])
+  drag(tab, "d", inside, "amber")
+  expect aisle_order(tab) == "Blue AB Green C Amber EFD"
+  expect totals(tab) == ["7 → 5 −2", "494 → 518 m +24"]
+  for _ in 0..2 {
+    expect shows_just(tab, stored_sheet(tab), [:aisle(:d)])
+    tab.click("Undo")
+  }
+
+  expect stored_sheet(tab) == Sheet.original() and shows_just(tab, Sheet.original(), [:aisle(:d)])
+}
+
+test "a sheet's text unfolds the zone that it takes the selected aisle to, and no other" {
+  tab = open_page()
+  for zone in ["green", "amber"] { fold(tab, zone) }
+  apply_sheet(tab, "Amber: A4 A3 A2 A1")
+  expect aisle_order(tab) == "Amber AEF Blue B Green" and selected_lines(tab) == ["1.1"]
+  expect line_text(tab, "green") == "3 Green zone 3 stamps"
+  expect totals(tab) == ["7 → 4 −3", "494 → 548 m +54"]
+}
+
+test "a suggestion unfolds nothing until it's taken, and then only what hides its line" {
+  tab = open_page()
+  apply_orders(tab, "Bakery: C1x2 C4")
+  tab.click("Fold the bays away")
+  fold(tab, "green")
+  tab.click("Suggest")
+  expect notice(tab) == "Try reversing aisle C. 2 fewer crushed, same distance."
+  expect aisle_order(tab) == "Blue AB Green Amber EF"
+  tab.click("Do it")
+  expect aisle_order(tab) == "Blue AB Green CD Amber EF" and bays_shown(tab) == ""
+  expect selected_lines(tab) == ["2.1"]
+  expect line_text(tab, "c") == "2.1 Aisle C · Baking from the far end"
+  expect totals(tab) == ["2 → 0 −2", "58 → 58 m"]
 }

@@ -1,5 +1,8 @@
-import test_tabs
-import ./helpers { aisle_order, first_bays, fold, line, notice, open_page, selected_lines, totals }
+import test_tabs { css }
+import ./floor { Aisle }
+import ./helpers {
+  aisle_order, bays_shown, first_bays, fold, line, notice, open_page, selected_lines, totals,
+}
 import ./outline_helpers { above, below, drag }
 
 with test_tabs
@@ -39,4 +42,27 @@ test "the keys move a line that she has framed, even after a refusal or an Undo"
   tab.click(line("c2"))
   for key in ["left", "alt+shift+left", "ctrl+z", "alt+shift+down"] { tab.press(key) }
   expect aisle_order(tab) == "Blue AB Green DC Amber EF" and selected_lines(tab) == ["2.2"]
+}
+
+test "the keys stop at the end of a zone, where the Down button goes on into the next" {
+  tab = open_page()
+  tab.click(line("b"))
+  tab.press("alt+shift+down")
+  expect aisle_order(tab) == "Blue AB Green CD Amber EF" and tab.is_disabled("Undo")
+  tab.press("alt+shift+left")
+  expect notice(tab) == "Refused Aisle B has to go directly under a zone. The sheet is unchanged."
+  tab.click("Down")
+  expect aisle_order(tab) == "Blue A Green BCD Amber EF"
+  expect totals(tab) == ["7 → 7", "494 → 494 m"]
+}
+
+test "typing a name frames its line, and the keys then move that and select it" {
+  tab = open_page()
+  tab.click(line("a1"))
+  for key in ["f", "l"] { tab.press(key) }
+  expect tab.texts(css(".is-framed .is-current .good-name")) == ["Flour"]
+  expect selected_lines(tab) == ["1.1.1"]
+  tab.press("alt+shift+up")
+  expect bays_shown(tab).starts_with("A1 A2 A3 A4 B1 B2 B3 B4 C1 C2 C4 C3 D1")
+  expect selected_lines(tab) == ["2.1.3"] and totals(tab) == ["7 → 7", "494 → 500 m +6"]
 }

@@ -286,6 +286,19 @@ test "a damaged sheet doesn't cost good orders" {
   expect box_names(tab) == "Inn" and notice(tab) == "The saved sheet couldn’t be read."
 }
 
+test "when both saves are damaged, a move sets aside only the sheet's" {
+  tab = open_page()
+  for key in ["sheet", "orders"] { tab.store(:local, key, "?") }
+  tab.reload()
+  expect notice(tab) == "The saved sheet couldn’t be read. The saved orders couldn’t be read."
+  tab.click("Down")
+  tab.reload()
+  expect aisle_order(tab) == swapped_order and totals(tab) == ["7 → 7", "494 → 530 m +36"]
+  expect notice(tab) == "The saved orders couldn’t be read."
+  expect tab.stored(:local, "sheet.unread") == "?"
+  expect tab.stored(:local, "orders") == "?" and tab.stored(:local, "orders.unread") is none
+}
+
 type Step =
   | reverse(Aisle)
   | apply(Text)

@@ -25,6 +25,13 @@ test outcome {
   "Blue: F4"                    => "Line 1: That would split aisle F. Name all four of its bays together, on one line."
 }
 
+test "a line with two faults is refused for the first that's met" {
+  expect outcome("Red: G1").starts_with("Line 1: “Red” isn’t a zone.")
+  expect outcome("Blue: A1/blue: G1").starts_with("Line 2: “G1” isn’t a bay.")
+  expect outcome("Blue: A1/Blue: A1") == "Line 2: Blue zone is given twice."
+  expect outcome("Blue: A1 B1 A1") == "Line 1: Bay A1 is named twice."
+}
+
 test "a split aisle is named, at the line that splits it" {
   (text, number, aisle) = each(
     ("Blue: A1 B1 A2", 1, Aisle.a),
@@ -32,6 +39,7 @@ test "a split aisle is named, at the line that splits it" {
     ("Blue: A1 A2 A3 A4 C1\nRed:", 1, Aisle.c),
     ("Blue: A1 A2\nGreen: A3 A4", 2, Aisle.a),
     ("\nBlue: A1\n\nGreen: D4\nAmber: F1", 4, Aisle.d),
+    ("\nBlue: B2\n\nGreen: C1", 2, Aisle.b),
   )
   expect applied(Sheet.original(), text) fails bad and bad == :line(number, :split_aisle(aisle))
 }
