@@ -57,11 +57,6 @@ pub fn children_of(sheet: Sheet, parent: Branch?) -> List<Branch> {
   }
 }
 
-pub fn bays_under(sheet: Sheet, branch: Branch) -> List<Bay> {
-  if branch is :bay(bay) { return [bay] }
-  children_of(sheet, branch).flat_map(child => bays_under(sheet, child))
-}
-
 // How many of its siblings come before the branch.
 pub fn position_of(sheet: Sheet, branch: Branch) -> Size {
   claim result + 1 == match branch {

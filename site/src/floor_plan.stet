@@ -1,6 +1,5 @@
 // The warehouse from above, with one order's walk drawn on it.
 import icons { Icon }
-import ./branches
 import ./floor { Aisle, Bay, back_lane, dock, front_lane, lane_length }
 import ./goods { good_in }
 import ./goods_art { Case }
@@ -98,7 +97,7 @@ view Rack(bay: Bay, is_wanted: Bool) {
   <g
     class="rack zone-{planner.current.zone_of(bay.aisle).name}"
     class.wanted={is_wanted}
-    class.selected={branches.bays_under(planner.current, planner.selected).has(bay)}
+    class.selected={planner.current.bays_under(planner.selected).has(bay)}
     role="presentation"
     data-rack={bay.name}
     transform="translate({plan_x(bay.spot().x) - 102} {plan_y(bay.spot().y)})"

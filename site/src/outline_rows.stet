@@ -21,8 +21,8 @@ pub view BranchText(branch: Branch, is_folded: Bool = false) {
 
 // Folding a branch away mustn't make it look clean.
 view FoldedStamps(branch: Branch) {
-  live count = branches.bays_under(planner.current, branch)
-    .count(bay => { not planner.stamps[Int(bay)].is_empty() })
+  live count =
+    planner.current.bays_under(branch).count(bay => { not planner.stamps[Int(bay)].is_empty() })
 
   if @count > 0 {
     <span class="stamp">" {@count.with_noun("stamp", "stamps")}"</span>

@@ -109,9 +109,13 @@ pub fn Sheet.original() -> Sheet {
 pub fn Sheet.aisles_in(self, zone: Zone) -> [Aisle] { @zone_aisles[Int(zone)] }
 pub fn Sheet.bays_in(self, aisle: Aisle) -> [Bay] { @aisle_bays[Int(aisle)] }
 
-// A zone's bays, as they're picked.
-pub fn Sheet.bays_under(self, zone: Zone) -> List<Bay> {
-  @aisles_in(zone).flat_map(aisle => @bays_in(aisle))
+// All the bays of a branch, as they're picked.
+pub fn Sheet.bays_under(self, branch: Branch) -> List<Bay> {
+  match branch {
+    :zone(zone) => @aisles_in(zone).flat_map(aisle => @bays_in(aisle))
+    :aisle(aisle) => @bays_in(aisle)
+    :bay(bay) => [bay]
+  }
 }
 
 pub fn Sheet.zone_of(self, aisle: Aisle) -> Zone {

@@ -1,7 +1,7 @@
 // A sheet's text, which has a line for each zone, as in "Blue: A1 A2 A3 A4".
 import unicode
 import ./floor { Aisle, Bay, bays_per_aisle }
-import ./listing { Line }
+import ./listing { Entry }
 import ./order_book { explain_unknown_bay, is_blank }
 import ./sheet { Sheet, Zone }
 
@@ -17,11 +17,11 @@ pub type Fault =
 pub type BadSheet = empty | line(number: Int, fault: Fault)
 
 pub fn write(sheet: Sheet) -> Text {
-  listing.lines_of(sheet).map(line => write_line(line)).join("\n")
+  listing.entries_of(sheet).map(entry => write_entry(entry)).join("\n")
 }
 
-fn write_line(line: Line) -> Text {
-  "{line.zone.word}:{line.bays.map(bay => " {bay.code()}").join("")}"
+fn write_entry(entry: Entry) -> Text {
+  "{entry.zone.word}:{entry.bays.map(bay => " {bay.code()}").join("")}"
 }
 
 // Returns the sheet rearranged to follow the text, or fails with BadSheet.
@@ -34,8 +34,8 @@ pub fn applied(sheet: Sheet, text: Str) -> Sheet {
   if listing.arranged(sheet, given) is some(after) { return after }
 
   // All that's left to go wrong is an aisle that no line names, coming between another's bays.
-  for at, line in listing.completed(sheet, given) {
-    if first_split(line.bays) is some(aisle) {
+  for at, entry in listing.completed(sheet, given) {
+    if first_split(entry.bays) is some(aisle) {
       fail BadSheet.line(numbers[at], :split_aisle(aisle))
     }
   }
@@ -43,13 +43,13 @@ pub fn applied(sheet: Sheet, text: Str) -> Sheet {
   panic("whole aisles always make a sheet")
 }
 
-// Returns the lines, and the number of each in the text.
-fn parse(sheet: Sheet, text: Str) -> (List<Line>, List<Int>) {
+// Returns the entries, and the number of each one's line.
+fn parse(sheet: Sheet, text: Str) -> (List<Entry>, List<Int>) {
   // The text is taken whole: each line that isn't blank gives one, in turn.
   spec entered = text.lines().filter(line => not is_blank(line))
   claim if succeeds { are_read_from(result.0, entered) }
 
-  var given = List<Line>(), numbers = List<Int>()
+  var given = List<Entry>(), numbers = List<Int>()
   for index, line in text.lines() {
     if is_blank(line) { continue }
     next = parse_next(sheet, given, line) catch fault { fail BadSheet.line(index + 1, fault) }
@@ -61,32 +61,32 @@ fn parse(sheet: Sheet, text: Str) -> (List<Line>, List<Int>) {
   (given, numbers)
 }
 
-spec fn are_read_from(lines: [Line], texts: [Str]) -> Bool {
-  lines.size == texts.size
-    and every i in 0..texts.size { parse_line(texts[i]) returns line and lines[i] == line }
+spec fn are_read_from(entries: [Entry], lines: [Str]) -> Bool {
+  entries.size == lines.size
+    and every i in 0..lines.size { parse_line(lines[i]) returns entry and entries[i] == entry }
 }
 
 // Refuses a line if no later one could make it good.
-fn parse_next(sheet: Sheet, earlier: [Line], text: Str) -> Line {
-  claim if succeeds { parse_line(text) returns whole and result == whole }
+fn parse_next(sheet: Sheet, earlier: [Entry], line: Str) -> Entry {
+  claim if succeeds { parse_line(line) returns whole and result == whole }
 
-  line = parse_line(text)
-  if earlier.any(other => other.zone == line.zone) { fail Fault.repeated_zone(line.zone) }
-  for at, bay in line.bays {
-    is_repeated = line.bays[..at].has(bay) or earlier.any(other => other.bays.has(bay))
+  entry = parse_line(line)
+  if earlier.any(other => other.zone == entry.zone) { fail Fault.repeated_zone(entry.zone) }
+  for at, bay in entry.bays {
+    is_repeated = entry.bays[..at].has(bay) or earlier.any(other => other.bays.has(bay))
     if is_repeated { fail Fault.repeated_bay(bay) }
   }
 
-  rest_of_aisles = sheet.bays_under(line.zone).filter(bay => {
-    not line.bays.has(bay) and line.bays.any(named => named.aisle == bay.aisle)
+  rest_of_aisles = sheet.bays_under(:zone(entry.zone)).filter(bay => {
+    not entry.bays.has(bay) and entry.bays.any(named => named.aisle == bay.aisle)
   })
 
-  if first_split(line.bays + rest_of_aisles) is some(aisle) { fail Fault.split_aisle(aisle) }
-  line
+  if first_split(entry.bays + rest_of_aisles) is some(aisle) { fail Fault.split_aisle(aisle) }
+  entry
 }
 
-fn parse_line(text: Str) -> Line {
-  (before, some(words)) = text.cut(':') else fail Fault.no_colon
+fn parse_line(line: Str) -> Entry {
+  (before, some(words)) = line.cut(':') else fail Fault.no_colon
   name = unicode.trim(before)
   if name.is_empty() { fail Fault.no_zone }
   zone = Zone.from_name(name.lower_ascii()) else fail Fault.unknown_zone(name)
@@ -94,7 +94,7 @@ fn parse_line(text: Str) -> Line {
     Bay.from_name(word.lower_ascii()) else fail Fault.unknown_bay(word)
   })
 
-  Line { zone, bays }
+  Entry { zone, bays }
 }
 
 // The first aisle whose bays aren't all there, side by side. No bay may be listed twice.

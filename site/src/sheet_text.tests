@@ -53,18 +53,19 @@ test "a sheet's own text gives that sheet, whichever it's applied to" (seed: u64
   expect applied(random_sheet(other), write(sheet)) == sheet
 }
 
-// Applying lines, done on paper. The zones and bays that are named come first, and the rest follow
-// in their present order, each bay in its present zone. Returns none if that splits an aisle.
-fn wanted_text(sheet: Sheet, given: [Line]) -> Text? {
-  var zones = given.map(line => line.zone), lines = List<Text>(), aisles = List<Aisle>()
+// Applying entries, done on paper. The zones and bays that are named come first, and the rest
+// follow in their present order, each bay in its present zone. Returns none if that splits an
+// aisle.
+fn wanted_text(sheet: Sheet, given: [Entry]) -> Text? {
+  var zones = given.map(entry => entry.zone), lines = List<Text>(), aisles = List<Aisle>()
   for zone in sheet.zones {
     if not zones.has(zone) { zones.push(zone) }
   }
 
   for zone in zones {
-    var bays = given.filter(line => line.zone == zone).flat_map(line => line.bays)
+    var bays = given.filter(entry => entry.zone == zone).flat_map(entry => entry.bays)
     for bay in sheet.route() {
-      is_named = given.any(line => line.bays.has(bay))
+      is_named = given.any(entry => entry.bays.has(bay))
       if not is_named and sheet.zone_of(bay.aisle) == zone { bays.push(bay) }
     }
 
@@ -78,26 +79,26 @@ fn wanted_text(sheet: Sheet, given: [Line]) -> Text? {
   if aisles.size == Aisle.all.size { lines.join("\n") } else { none }
 }
 
-// Some of another sheet's lines, cut short, and now and then with two bays swapped.
-fn random_lines(seed: u64) -> List<Line> {
+// Some of another sheet's entries, cut short, and now and then with two bays swapped.
+fn random_entries(seed: u64) -> List<Entry> {
   var dice = random.new(seed)
-  var lines = listing.lines_of(random_sheet(seed))
-  lines.truncate(1 + dice.below(3))
-  for edit line in lines {
-    size = line.bays.size
-    if size > 0 and dice.below(4) == 0 { line.bays.swap(dice.below(size), dice.below(size)) }
-    line.bays.truncate(dice.below(size + 1))
-    if dice.below(2) == 0 { line.bays.truncate(line.bays.size / 4 * 4) }
+  var entries = listing.entries_of(random_sheet(seed))
+  entries.truncate(1 + dice.below(3))
+  for edit entry in entries {
+    size = entry.bays.size
+    if size > 0 and dice.below(4) == 0 { entry.bays.swap(dice.below(size), dice.below(size)) }
+    entry.bays.truncate(dice.below(size + 1))
+    if dice.below(2) == 0 { entry.bays.truncate(entry.bays.size / 4 * 4) }
   }
 
-  lines
+  entries
 }
 
 test "text is followed to the letter, and is refused only if that would split an aisle" {
   var refused = 0, taken_with_part_of_an_aisle = 0
   for seed in 0..1000 {
-    (sheet, given) = (random_sheet(u64(seed) + 1000), random_lines(u64(seed)))
-    text = given.map(line => write_line(line)).join("\n")
+    (sheet, given) = (random_sheet(u64(seed) + 1000), random_entries(u64(seed)))
+    text = given.map(entry => write_entry(entry)).join("\n")
     wanted = wanted_text(sheet, given) else {
       expect applied(sheet, text) fails BadSheet.line(_, :split_aisle(_))
       refused += 1
@@ -106,15 +107,17 @@ test "text is followed to the letter, and is refused only if that would split an
 
     after = applied(sheet, text)
     expect write(after) == wanted
-    named = given.flat_map(line => line.bays)
+    named = given.flat_map(entry => entry.bays)
     expect after.route().filter(bay => named.has(bay)) == named
-    expect given.all(line => line.bays.all(bay => after.zone_of(bay.aisle) == line.zone))
+    expect given.all(entry => entry.bays.all(bay => after.zone_of(bay.aisle) == entry.zone))
     if named.size % 4 != 0 { taken_with_part_of_an_aisle += 1 }
   }
 
   expect refused > 100 and taken_with_part_of_an_aisle > 20
 }
 
-test "any lines are taken or refused, without a panic" (seed: u64, given: List<Line>) {
-  _ = applied(random_sheet(seed), given.map(line => write_line(line)).join("\n")) catch _ { return }
+test "any lines are taken or refused, without a panic" (seed: u64, given: List<Entry>) {
+  _ = applied(random_sheet(seed), given.map(entry => write_entry(entry)).join("\n")) catch _ {
+    return
+  }
 }

@@ -17,12 +17,12 @@ spec fn all_bays(sheet: Sheet) -> [Bay] {
   all_aisles(sheet).flat_map(aisle => sheet.bays_in(aisle))
 }
 
-proof fn route_is_the_lines(sheet: Sheet, lines: [Line]) {
-  require has_lines(sheet, lines)
-  claim lines.flat_map(line => line.bays) == all_bays(sheet)
+proof fn route_is_the_entries(sheet: Sheet, entries: [Entry]) {
+  require has_entries(sheet, entries)
+  claim entries.flat_map(entry => entry.bays) == all_bays(sheet)
 
   zones_list_their_aisles_bays(sheet, sheet.zones)
-  flat_map_same(lines, line => line.bays, sheet.zones, zone => bays_of(sheet, zone))
+  flat_map_same(entries, entry => entry.bays, sheet.zones, zone => bays_of(sheet, zone))
 }
 
 proof fn bays_are_under_their_aisle(sheet: Sheet, aisle: Aisle) {
@@ -83,10 +83,10 @@ proof fn route_has_an_aisles_bays(sheet: Sheet, aisles: [Aisle], wanted: Aisle) 
   }
 }
 
-proof fn lines_keep_everything(sheet: Sheet, lines: [Line]) {
-  require has_lines(sheet, lines)
+proof fn entries_keep_everything(sheet: Sheet, entries: [Entry]) {
+  require has_entries(sheet, entries)
   claim every zone: Zone {
-    lines.first_where(line => line.zone == zone) is some(found)
+    entries.first_where(entry => entry.zone == zone) is some(found)
       and found.bays.filter(bay => bay.number == 1).map(bay => bay.aisle) == sheet.aisles_in(zone)
   } by {
     prove sheet.zones.has(zone)
@@ -94,21 +94,21 @@ proof fn lines_keep_everything(sheet: Sheet, lines: [Line]) {
   }
 
   claim every aisle: Aisle {
-    lines.flat_map(line => line.bays).filter(bay => bay.aisle == aisle) == sheet.bays_in(aisle)
+    entries.flat_map(entry => entry.bays).filter(bay => bay.aisle == aisle) == sheet.bays_in(aisle)
   } by {
     aisle_comes_with_its_zone(sheet, sheet.zones, aisle)
     route_has_an_aisles_bays(sheet, all_aisles(sheet), aisle)
   }
 
-  route_is_the_lines(sheet, lines)
+  route_is_the_entries(sheet, entries)
 }
 
-proof fn own_lines_are_followed(own: Sheet, before: Sheet, given: [Line]) {
-  require has_lines(own, given)
+proof fn own_entries_are_followed(own: Sheet, before: Sheet, given: [Entry]) {
+  require has_entries(own, given)
   claim follows(own, before, given)
 
-  route_is_the_lines(own, given)
-  prove every bay: Bay { given.flat_map(line => line.bays).has(bay) } by {
+  route_is_the_entries(own, given)
+  prove every bay: Bay { given.flat_map(entry => entry.bays).has(bay) } by {
     aisle_comes_with_its_zone(own, own.zones, bay.aisle)
     bay_comes_with_its_aisle(own, all_aisles(own), bay)
   }
@@ -116,69 +116,79 @@ proof fn own_lines_are_followed(own: Sheet, before: Sheet, given: [Line]) {
   prove every zone: Zone { unnamed_bays(before, zone, given).size == 0 }
 }
 
-spec fn is_completion(lines: [Line], before: Sheet, given: [Line]) -> Bool {
-  zones = given.map(line => line.zone)
-  lines.map(line => line.zone) == zones + before.zones.filter(zone => not zones.has(zone))
+spec fn is_completion(entries: [Entry], before: Sheet, given: [Entry]) -> Bool {
+  zones = given.map(entry => entry.zone)
+  entries.map(entry => entry.zone) == zones + before.zones.filter(zone => not zones.has(zone))
     and (every i in 0..given.size {
-      lines[i].bays == given[i].bays + unnamed_bays(before, given[i].zone, given)
+      entries[i].bays == given[i].bays + unnamed_bays(before, given[i].zone, given)
     })
-    and every i in given.size..lines.size {
-      lines[i].bays == unnamed_bays(before, lines[i].zone, given)
+    and every i in given.size..entries.size {
+      entries[i].bays == unnamed_bays(before, entries[i].zone, given)
     }
 }
 
-proof fn completed_lines_follow(after: Sheet, before: Sheet, given: [Line], lines: [Line]) {
-  require is_completion(lines, before, given)
-  claim has_lines(after, lines) == follows(after, before, given)
+proof fn completed_entries_follow(after: Sheet, before: Sheet, given: [Entry], entries: [Entry]) {
+  require is_completion(entries, before, given)
+  claim has_entries(after, entries) == follows(after, before, given)
 
-  zones = given.map(line => line.zone)
+  zones = given.map(entry => entry.zone)
   others = before.zones.filter(zone => not zones.has(zone))
-  if has_lines(after, lines) {
+  if has_entries(after, entries) {
     prove every zone in others { bays_of(after, zone) == unnamed_bays(before, zone, given) }
   }
 }
 
-proof fn named_bays_are_in_their_zones(after: Sheet, before: Sheet, given: [Line]) {
+proof fn named_bays_are_in_their_zones(after: Sheet, before: Sheet, given: [Entry]) {
   require follows(after, before, given)
-  claim every line in given {
-    every bay in line.bays { after.zone_of(bay.aisle) == line.zone }
+  claim every entry in given {
+    every bay in entry.bays { after.zone_of(bay.aisle) == entry.zone }
   } by {
-    bays_are_under_their_zone(after, line.zone)
+    bays_are_under_their_zone(after, entry.zone)
   }
 }
 
-proof fn filter_goes_line_by_line(lines: [Line], named: [Bay]) {
-  claim lines.flat_map(line => line.bays).filter(bay => named.has(bay))
-    == lines.flat_map(line => line.bays.filter(bay => named.has(bay)))
+proof fn filter_goes_entry_by_entry(entries: [Entry], named: [Bay]) {
+  claim entries.flat_map(entry => entry.bays).filter(bay => named.has(bay))
+    == entries.flat_map(entry => entry.bays.filter(bay => named.has(bay)))
 
-  if lines.last() is some(last) {
-    others = lines[..lines.size - 1]
-    filter_goes_line_by_line(others, named)
+  if entries.last() is some(last) {
+    others = entries[..entries.size - 1]
+    filter_goes_entry_by_entry(others, named)
   }
 }
 
-proof fn named_bays_keep_their_order(after: Sheet, before: Sheet, given: [Line], lines: [Line]) {
-  require is_completion(lines, before, given) and has_lines(after, lines)
+proof fn named_bays_keep_their_order(
+  after: Sheet,
+  before: Sheet,
+  given: [Entry],
+  entries: [Entry],
+) {
+  require is_completion(entries, before, given) and has_entries(after, entries)
 
-  named = given.flat_map(line => line.bays)
+  named = given.flat_map(entry => entry.bays)
   claim all_bays(after).filter(bay => named.has(bay)) == named
 
-  route_is_the_lines(after, lines)
-  filter_goes_line_by_line(lines, named)
+  route_is_the_entries(after, entries)
+  filter_goes_entry_by_entry(entries, named)
   prove every zone: Zone {
     unnamed_bays(before, zone, given).filter(bay => named.has(bay)).size == 0
   }
 
   prove every i in 0..given.size {
-    lines[i].bays.filter(bay => named.has(bay)) == given[i].bays
+    entries[i].bays.filter(bay => named.has(bay)) == given[i].bays
   } by {
     filter_all(given[i].bays, bay => named.has(bay))
     filter_join(given[i].bays, unnamed_bays(before, given[i].zone, given), bay => named.has(bay))
   }
 
-  (first, rest) = (lines[..given.size], lines[given.size..])
-  flat_map_same(first, line => line.bays.filter(bay => named.has(bay)), given, line => line.bays)
-  prove rest.flat_map(line => line.bays.filter(bay => named.has(bay))).size == 0
-  prove lines == first + rest
-  flat_map_join(first, rest, line => line.bays.filter(bay => named.has(bay)))
+  (first, rest) = (entries[..given.size], entries[given.size..])
+  flat_map_same(
+    first,
+    entry => entry.bays.filter(bay => named.has(bay)),
+    given,
+    entry => entry.bays,
+  )
+  prove rest.flat_map(entry => entry.bays.filter(bay => named.has(bay))).size == 0
+  prove entries == first + rest
+  flat_map_join(first, rest, entry => entry.bays.filter(bay => named.has(bay)))
 }
