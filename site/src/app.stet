@@ -1,8 +1,9 @@
 import extra/undo { History }
 import widgets/tooltips { Tooltips }
 import ./commands
+import ./figures { Totals }
 import ./floor_plan { FloorPlan }
-import ./orders { Orders, Totals }
+import ./orders { Orders }
 import ./outline { Outline }
 import ./planner
 

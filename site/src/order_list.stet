@@ -1,8 +1,8 @@
 // Every order and its figures, for when there are too many to give each a box.
 import fields
 import extra/data_table { Query, column }
+import ./figures { Comparison }
 import ./order_book
-import ./orders { Comparison }
 import ./picking { Score }
 import ./planner
 

@@ -37,34 +37,6 @@ h2 button:hover::after { box-shadow: 0 0 0 2px #22282e66 }
 h2 button[aria-pressed=true]::after { box-shadow: 0 0 0 2px var(--ink) }
 h2 button:focus-visible::after { outline: 2px solid var(--ring); outline-offset: 3px }
 
-dl { display: grid; grid-template-columns: 1fr; gap: 0; margin: 0 }
-.figure { display: flex; flex-wrap: wrap; align-items: baseline; justify-content: space-between }
-dt { font-size: 0.75rem; font-weight: 400; color: var(--faint-ink) }
-dd { margin: 0 }
-.comparison { white-space: nowrap; font-family: var(--font-heading) }
-dd b { font-size: 1.1rem }
-.before { color: var(--faint-ink) }
-
-.delta {
-  padding: 1px 4px;
-  border-radius: 3px;
-  color: white;
-  font-size: 0.9em;
-  font-weight: 700;
-  vertical-align: 0.1em;
-}
-
-.better { background: var(--good-green) }
-.worse { background: var(--stamp-red) }
-
-.totals { --faint-ink: #bfc4c9; display: flex; flex-wrap: wrap; align-items: center; gap: 0 1rem }
-.totals > span { width: 5.2rem; font-size: 0.75rem; color: var(--faint-ink) }
-.totals dl { display: flex; flex-wrap: wrap; column-gap: 1rem }
-.totals .figure { display: block; min-width: 5rem; line-height: 1.2 }
-.totals .figure + .figure { min-width: 9.5rem }
-.totals dd { font-size: 1.05rem }
-.totals dd b { font-size: 1.7rem }
-
 /* The chosen order's box goes under the list, or beside it if there's room. */
 :global(.order-list) + .order { grid-column: 1 / -1 }
 
@@ -75,7 +47,6 @@ dd b { font-size: 1.1rem }
 }
 
 @container (33rem <= width < 44rem) {
-  .figure { display: block }
   h2 { font-size: 0.85rem }
   h2 :global(svg) { display: none }
 }
@@ -83,10 +54,4 @@ dd b { font-size: 1.1rem }
 @container (width < 33rem) {
   .orders { grid-template-columns: repeat(2, minmax(0, 1fr)) }
   .order { --across: min(var(--totes), 2) }
-}
-
-@media (max-width: 30rem) {
-  .totals > span { width: 100% }
-  .totals dd { font-size: 0.9rem }
-  .totals dd b { font-size: 1.3rem }
 }
