@@ -5,6 +5,7 @@ import widgets/dialog
 import ./order_book
 import ./planner
 import ./sheet_text
+import ./text_lines { BadText }
 
 table Subject | title: Str    | label: Str {
   orders      | "Your orders" | "Orders, one to a line"
@@ -39,15 +40,9 @@ view Editor(subject: Subject, on.close) {
   live line_count = @text.bytes.count(byte => byte == '\n') + 1
 
   fn apply() {
-    was_applied = match subject {
-      :orders => planner.apply_orders(@text) catch bad {
-        refuse(order_book.explain(bad), if bad is :line(number, _) { number } else { none })
-        return
-      }
-      :sheet => planner.apply_sheet(@text) catch bad {
-        refuse(sheet_text.explain(bad), if bad is :line(number, _) { number } else { none })
-        return
-      }
+    was_applied = apply_text(subject, @text) catch bad {
+      refuse(bad)
+      return
     }
 
     @problem = ""
@@ -55,13 +50,13 @@ view Editor(subject: Subject, on.close) {
     if was_applied { on.close() }
   }
 
-  fn refuse(problem: Str, line: Int?) {
-    @problem = problem
-    @bad_line = line
+  fn refuse(bad: BadText) {
+    @problem = bad.message()
+    @bad_line = bad.line_number
 
     // The line numbers stay in view sideways, so showing one wouldn't show the start of its line.
     Window.scroll("editor-lines", 0, 0)
-    if line is not none { Window.scroll_into_view("bad-line") }
+    if @bad_line is not none { Window.scroll_into_view("bad-line") }
   }
 
   // Replaces the text as her typing would. Setting `@text` would bypass the field's own Undo.
@@ -119,6 +114,13 @@ view Editor(subject: Subject, on.close) {
       </footer>
     </form>
   </dialog.AlertDialog>
+}
+
+fn apply_text(subject: Subject, text: Str) -> Bool {
+  match subject {
+    :orders => planner.apply_orders(text)
+    :sheet => planner.apply_sheet(text)
+  }
 }
 
 view Hint(subject: Subject) {

@@ -2,6 +2,7 @@
 import json { Json }
 import unicode
 import ./floor { Bay }
+import ./text_lines { explain_unknown_bay, is_blank }
 
 pub const max_orders = 200
 pub const max_cases = 24
@@ -48,7 +49,7 @@ pub const samples = parse(samples_text) catch _ { panic("the samples keep the ru
 // Every bay is in some sample, so that each row of the sheet bears on a tote.
 expect Bay.all.all(bay => samples.orders.sum(order => order.cases_of(bay)) == 1)
 
-pub type Fault =
+type Fault =
   | no_colon
   | no_name
   | long_name
@@ -59,8 +60,7 @@ pub type Fault =
   | too_many_cases
   | too_many_orders
 
-pub type BadOrders = empty | line(number: Int, fault: Fault)
-
+// Fails with BadText.
 pub fn parse(text: Str) -> OrderBook {
   // The orders are taken whole: each line that isn't blank gives one, in turn.
   spec entered = text.lines().filter(line => not is_blank(line))
@@ -71,14 +71,8 @@ pub fn parse(text: Str) -> OrderBook {
     every order in result.orders { not order.name.has('\t') }
   }
 
-  var orders = List<Order>()
-  for index, line in text.lines() {
-    if is_blank(line) { continue }
-    order = parse_next(orders, line) catch fault { fail BadOrders.line(index + 1, fault) }
-    orders.push(order)
-  }
-
-  if orders.is_empty() { fail BadOrders.empty }
+  (orders, _) =
+    text_lines.read(text, parse_next, explain, "There are no orders. Enter at least one.")
   OrderBook { orders }
 }
 
@@ -86,8 +80,6 @@ spec fn are_read_from(orders: [Order], lines: [Str]) -> Bool {
   orders.size == lines.size
     and every i in 0..lines.size { parse_line(lines[i]) returns order and orders[i] == order }
 }
-
-pub fn is_blank(line: Str) -> Bool { unicode.trim(line).is_empty() }
 
 fn parse_next(earlier: [Order], line: Str) -> Order {
   if earlier.size >= max_orders { fail Fault.too_many_orders }
@@ -97,14 +89,15 @@ fn parse_next(earlier: [Order], line: Str) -> Order {
 }
 
 fn parse_line(line: Str) -> Order {
-  (before, some(bays)) = line.cut(':') else fail Fault.no_colon
-  spaced = before.replace("\t", " ")
-  name = unicode.trim(spaced)
+  (heading, words) = text_lines.split(line) else fail Fault.no_colon
+  name = heading.replace("\t", " ")
   if name.is_empty() { fail Fault.no_name }
+
+  // It's trimmed, and has no colon or line break, so only its length can still be wrong.
   if not is_name(name) { fail Fault.long_name }
 
   var counts: [Count; 24] = [0; 24]
-  for word in unicode.words(bays.replace(",", " ")) {
+  for word in words {
     (bay, count) = parse_word(word)
     counts[Int(bay)] = Count.of(counts[Int(bay)] + count) else fail Fault.too_many_cases
   }
@@ -139,14 +132,7 @@ fn write_line(order: Order) -> Text {
   line
 }
 
-pub fn explain(bad: BadOrders) -> Text {
-  match bad {
-    :empty => "There are no orders. Enter at least one."
-    :line(number, fault) => "Line {number}: {explain_fault(fault)}"
-  }
-}
-
-fn explain_fault(fault: Fault) -> Text {
+fn explain(fault: Fault) -> Text {
   match fault {
     :no_colon => "There’s no colon. Write a name, a colon, and then the bays."
     :no_name => "There’s no name before the colon."
@@ -158,8 +144,4 @@ fn explain_fault(fault: Fault) -> Text {
     :too_many_cases => "The order has more than {max_cases} cases."
     :too_many_orders => "There are more than {max_orders} orders."
   }
-}
-
-pub fn explain_unknown_bay(word: Str) -> Text {
-  "“{word}” isn’t a bay. The aisles are A to F, and their bays 1 to 4."
 }

@@ -2,7 +2,7 @@ import json
 import ./helpers { full_orders, random_book }
 
 fn tidied(text: Str) -> Text {
-  write(parse(text)) catch bad { explain(bad) }
+  write(parse(text)) catch bad { bad.message() }
 }
 
 test tidied {
@@ -32,17 +32,19 @@ test "a line with two faults is refused for the first that's met" {
 
 test "a count is digits alone, and at least 1" {
   word = "A1x{each("", "00", "-1", "+1", "1.5", "2x2", "٣")}"
-  expect parse("Deli: {word}") fails BadOrders.line(1, :bad_count(_))
+  expect tidied("Deli: {word}") == "Line 1: {explain(:bad_count(word))}"
 }
 
 test "too many cases are refused, however they add up" {
   bays = each("A1x25", "A1x24 a1", "A1x99999999999999999999", "A1 A1x9223372036854775807")
-  expect parse("Deli: {bays}") fails BadOrders.line(1, :too_many_cases)
+  expect tidied("Deli: {bays}") == "Line 1: The order has more than 24 cases."
 }
 
 test "only a bay's code is a bay" {
   bays = each("A0", "A5", "A01", "A1B1", "A1 x2", "A1;B1", "A1 Kiosk: B1")
-  expect parse("Deli: {bays}") fails BadOrders.line(1, :unknown_bay(_))
+  expect parse("Deli: {bays}") fails bad
+    and bad.line_number == 1
+    and bad.reason.contains("isn’t a bay")
 }
 
 test "a name has up to 30 characters, as a reader would count them" {
@@ -54,8 +56,8 @@ test "a name has up to 30 characters, as a reader would count them" {
 test "200 orders are taken, and a 201st is refused at its own line" {
   expect tidied(full_orders(200) + "\n\n") == full_orders(200)
   expect tidied(full_orders(201)) == "Line 201: There are more than 200 orders."
-  expect parse("\n{full_orders(300)}") fails BadOrders.line(202, :too_many_orders)
-  expect parse("Inn\n{full_orders(300)}") fails BadOrders.line(1, :no_colon)
+  expect tidied("\n{full_orders(300)}") == "Line 202: There are more than 200 orders."
+  expect tidied("Inn\n{full_orders(300)}") == "Line 1: {explain(:no_colon)}"
 }
 
 test "orders read back as they were written or saved" (seed: u64) {

@@ -164,7 +164,7 @@ pub fn suggest() {
   }
 }
 
-// Fails with BadOrders, or returns false if the press was dropped, to catch up with another tab.
+// Fails with BadText, or returns false if the press was dropped, to catch up with another tab.
 pub fn apply_orders(text: Str) -> Bool {
   // Orders are taken whole or not at all, and never change the sheet.
   claim if fails { @plan == old @plan and identical(@history, old @history) }
@@ -178,7 +178,7 @@ pub fn apply_orders(text: Str) -> Bool {
   true
 }
 
-// Fails with BadSheet, or returns false if the press was dropped, as `apply_orders` does.
+// Fails with BadText, or returns false if the press was dropped, as `apply_orders` does.
 pub fn apply_sheet(text: Str) -> Bool {
   // The text is followed whole or not at all, and never changes the orders.
   claim if fails { @plan == old @plan and identical(@history, old @history) }

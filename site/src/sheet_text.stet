@@ -1,11 +1,10 @@
 // A sheet's text, which has a line for each zone, as in "Blue: A1 A2 A3 A4".
-import unicode
 import ./floor { Aisle, Bay, bays_per_aisle }
 import ./listing { Entry }
-import ./order_book { explain_unknown_bay, is_blank }
 import ./sheet { Sheet, Zone }
+import ./text_lines { BadText, explain_unknown_bay, is_blank }
 
-pub type Fault =
+type Fault =
   | no_colon
   | no_zone
   | unknown_zone(Text)
@@ -13,8 +12,6 @@ pub type Fault =
   | unknown_bay(Text)
   | repeated_bay(Bay)
   | split_aisle(Aisle)
-
-pub type BadSheet = empty | line(number: Int, fault: Fault)
 
 pub fn write(sheet: Sheet) -> Text {
   listing.entries_of(sheet).map(entry => write_entry(entry)).join("\n")
@@ -24,7 +21,7 @@ fn write_entry(entry: Entry) -> Text {
   "{entry.zone.word}:{entry.bays.map(bay => " {bay.code()}").join("")}"
 }
 
-// Returns the sheet rearranged to follow the text, or fails with BadSheet.
+// Returns the sheet rearranged to follow the text, or fails with BadText.
 pub fn applied(sheet: Sheet, text: Str) -> Sheet {
   claim if succeeds {
     parse(sheet, text) returns (given, _) and listing.follows(result, sheet, given)
@@ -34,9 +31,12 @@ pub fn applied(sheet: Sheet, text: Str) -> Sheet {
   if listing.arranged(sheet, given) is some(after) { return after }
 
   // All that's left to go wrong is an aisle that no line names, coming between another's bays.
-  for at, entry in listing.completed(sheet, given) {
-    if first_split(entry.bays) is some(aisle) {
-      fail BadSheet.line(numbers[at], :split_aisle(aisle))
+  // The completed entries begin with one for each line, and only those need looking at. The other
+  // zones lose only whole aisles, since `parse_next` lets no line take part of one away.
+  entries = listing.completed(sheet, given)
+  for at, line_number in numbers {
+    if first_split(entries[at].bays) is some(aisle) {
+      fail BadText { line_number, reason: explain(:split_aisle(aisle)) }
     }
   }
 
@@ -48,17 +48,14 @@ fn parse(sheet: Sheet, text: Str) -> (List<Entry>, List<Int>) {
   // The text is taken whole: each line that isn't blank gives one, in turn.
   spec entered = text.lines().filter(line => not is_blank(line))
   claim if succeeds { are_read_from(result.0, entered) }
+  claim if succeeds { result.1.size == result.0.size }
 
-  var given = List<Entry>(), numbers = List<Int>()
-  for index, line in text.lines() {
-    if is_blank(line) { continue }
-    next = parse_next(sheet, given, line) catch fault { fail BadSheet.line(index + 1, fault) }
-    given.push(next)
-    numbers.push(index + 1)
-  }
-
-  if given.is_empty() { fail BadSheet.empty }
-  (given, numbers)
+  text_lines.read(
+    text,
+    (earlier, line) => parse_next(sheet, earlier, line),
+    explain,
+    "There are no zones. Enter at least one.",
+  )
 }
 
 spec fn are_read_from(entries: [Entry], lines: [Str]) -> Bool {
@@ -86,11 +83,10 @@ fn parse_next(sheet: Sheet, earlier: [Entry], line: Str) -> Entry {
 }
 
 fn parse_line(line: Str) -> Entry {
-  (before, some(words)) = line.cut(':') else fail Fault.no_colon
-  name = unicode.trim(before)
+  (name, words) = text_lines.split(line) else fail Fault.no_colon
   if name.is_empty() { fail Fault.no_zone }
   zone = Zone.from_name(name.lower_ascii()) else fail Fault.unknown_zone(name)
-  bays = unicode.words(words.replace(",", " ")).map(word => {
+  bays = words.map(word => {
     Bay.from_name(word.lower_ascii()) else fail Fault.unknown_bay(word)
   })
 
@@ -107,14 +103,7 @@ fn first_split(bays: [Bay]) -> Aisle? {
   none
 }
 
-pub fn explain(bad: BadSheet) -> Text {
-  match bad {
-    :empty => "There are no zones. Enter at least one."
-    :line(number, fault) => "Line {number}: {explain_fault(fault)}"
-  }
-}
-
-fn explain_fault(fault: Fault) -> Text {
+fn explain(fault: Fault) -> Text {
   match fault {
     :no_colon => "There’s no colon. Write a zone, a colon, and then the bays."
     :no_zone => "There’s no zone before the colon."

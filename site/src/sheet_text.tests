@@ -3,7 +3,7 @@ import ./helpers { random_sheet }
 
 // What the text makes of the original sheet. A slash stands for a line break.
 fn outcome(text: Str) -> Text {
-  after = applied(Sheet.original(), text.replace("/", "\n")) catch bad { return explain(bad) }
+  after = applied(Sheet.original(), text.replace("/", "\n")) catch bad { return bad.message() }
   write(after).replace("\n", "/")
 }
 
@@ -41,7 +41,8 @@ test "a split aisle is named, at the line that splits it" {
     ("\nBlue: A1\n\nGreen: D4\nAmber: F1", 4, Aisle.d),
     ("\nBlue: B2\n\nGreen: C1", 2, Aisle.b),
   )
-  expect applied(Sheet.original(), text) fails bad and bad == :line(number, :split_aisle(aisle))
+  expect applied(Sheet.original(), text) fails bad
+    and bad == BadText { line_number: number, reason: explain(:split_aisle(aisle)) }
 }
 
 test "a line isn't blamed for a typing slip in the one that would make it good" {
@@ -100,7 +101,9 @@ test "text is followed to the letter, and is refused only if that would split an
     (sheet, given) = (random_sheet(u64(seed) + 1000), random_entries(u64(seed)))
     text = given.map(entry => write_entry(entry)).join("\n")
     wanted = wanted_text(sheet, given) else {
-      expect applied(sheet, text) fails BadSheet.line(_, :split_aisle(_))
+      expect applied(sheet, text) fails bad
+        and bad.line_number is not none
+        and bad.reason.starts_with("That would split aisle")
       refused += 1
       continue
     }
