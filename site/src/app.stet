@@ -7,14 +7,14 @@ import ./orders { Orders }
 import ./outline { Outline }
 import ./planner
 
-// Nothing else can save, so the claims about `switch_to` cover every save.
-claim never uses Storage.set except [planner.switch_to]
+// Nothing else can save, so the claims about `save_and_announce` cover every save.
+claim never uses Storage.set except [planner.save_and_announce]
 
 // No control saves over a sheet or orders that this tab hasn't shown.
-claim before planner.switch_to(_, _) { planner.was_up_to_date returned true }
+claim before planner.save_and_announce(_, _) { planner.catch_up returned :was_current }
 
 // Nor does any replace either without going through Undo's history.
-claim before planner.switch_to(_, _) {
+claim before planner.save_and_announce(_, _) {
   History.record called or History.undo returned true or History.redo returned true
 }
 

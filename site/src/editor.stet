@@ -40,14 +40,14 @@ view Editor(subject: Subject, on.close) {
   live line_count = @text.bytes.count(byte => byte == '\n') + 1
 
   fn apply() {
-    was_applied = apply_text(subject, @text) catch bad {
+    outcome = apply_text(subject, @text) catch bad {
       refuse(bad)
       return
     }
 
     @problem = ""
     @bad_line = none
-    if was_applied { on.close() }
+    if outcome != :caught_up { on.close() }
   }
 
   fn refuse(bad: BadText) {
@@ -116,7 +116,7 @@ view Editor(subject: Subject, on.close) {
   </dialog.AlertDialog>
 }
 
-fn apply_text(subject: Subject, text: Str) -> Bool {
+fn apply_text(subject: Subject, text: Str) -> planner.Outcome {
   match subject {
     :orders => planner.apply_orders(text)
     :sheet => planner.apply_sheet(text)

@@ -13,7 +13,7 @@ pub view MoveBar() {
     <StepButton way={:up}><Icon name={icons.arrow_up}/>"Up"</StepButton>
     <StepButton way={:down}><Icon name={icons.arrow_down}/>"Down"</StepButton>
     if planner.selected is :aisle(aisle) {
-      <button class="small" on.click={planner.make(:reverse(aisle))}>
+      <button class="small" on.click={planner.try_change(:reverse(aisle))}>
         <Icon name={icons.arrow_up_down}/>"Reverse"
       </button>
       <ZoneMenu aisle={aisle}/>
@@ -28,7 +28,7 @@ view StepButton(way: Way, children: view()) {
   <button
     class="small"
     aria-disabled={@step is none}
-    on.click={if @step is some(move) { planner.make(:move(move)) }}
+    on.click={if @step is some(move) { planner.try_change(:move(move)) }}
   >
     children()
   </button>
@@ -39,7 +39,7 @@ view ZoneMenu(aisle: Aisle) {
 
   fn shift_to(zone: Zone) {
     if zone == @home { return }
-    planner.make(:move(changes.put(planner.current, :aisle(aisle), :zone(zone))))
+    planner.try_change(:move(changes.put(planner.current, :aisle(aisle), :zone(zone))))
   }
 
   <menus.Menu class="small">

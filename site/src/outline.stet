@@ -39,14 +39,14 @@ fn branch_at(id: Str) -> Branch {
 }
 
 // The tree offers any place at all, and it's the sheet that refuses those which break its rules.
-fn drop(move: movable.Move) {
+fn drop(move: movable.Move) -> ignorable planner.Outcome {
   branch = branch_at(move.id)
   into = move.parent.map(id => branch_at(id))
   before = move.before.map(id => branch_at(id))
   if into is some(heading) and is_drop_target(heading) {
-    planner.make(:move(changes.dropped_on(planner.current, branch, heading)))
+    planner.try_change(:move(changes.dropped_on(planner.current, branch, heading)))
   } else {
-    planner.make(:move(changes.dropped(planner.current, branch, into, before)))
+    planner.try_change(:move(changes.dropped(planner.current, branch, into, before)))
   }
 }
 
@@ -86,13 +86,13 @@ pub view Outline() {
   action end_drag(move: movable.Move) {
     overlap if running
 
-    (folds_before, count_before) = (@unfolded, planner.move_count)
-    drop(move)
+    folds_before = @unfolded
+    outcome = drop(move)
     @drag_counts.get_or_insert(branch_at(move.id), 0) += 1
 
     // The tree takes a new id above the selected branch for a move, and unfolds the way to that.
     await next_draw()
-    if planner.move_count == count_before { @unfolded = folds_before }
+    if outcome != :changed { @unfolded = folds_before }
   }
 
   // The tree only follows the selected branch by itself when that gets a new parent.
@@ -162,7 +162,7 @@ view AdviceButton() {
   <button
     class="small"
     class.primary={@offer is not none}
-    on.click={if @offer is some(change) { planner.make(change) } else { planner.suggest() }}
+    on.click={if @offer is some(change) { planner.try_change(change) } else { planner.suggest() }}
   >
     <Icon name={icons.lightbulb}/>
     if @offer is none { "Suggest" } else { "Do it" }

@@ -28,7 +28,7 @@ pub helper own_heading_drop() {
   }
 
   fn let_go() {
-    if @offer.take() is some(move) { planner.make(:move(move)) }
+    if @offer.take() is some(move) { planner.try_change(:move(move)) }
   }
 }
 

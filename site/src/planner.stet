@@ -18,6 +18,10 @@ pub data Notice {
   offer: Change? = none,
 }
 
+// What came of asking for a change. With `:caught_up`, this tab was behind another, so it took in
+// that one's work and dropped the request, which was meant for the old sheet and orders.
+pub type Outcome = changed | unchanged | refused | caught_up
+
 // One step of Undo, which changes either the sheet or the orders.
 pub data Plan { sheet: Saved, book: OrderBook }
 
@@ -26,13 +30,13 @@ live saved_sheet = storage.slot(
   "sheet",
   Sheet.original().saved(),
   from_text: read_saved,
-  on.outside_change: catch_up("The sheet was changed in another tab."),
+  on.outside_change: adopt_saved_plan("The sheet was changed in another tab."),
 )
 
 live saved_book = storage.slot(
   "orders",
   order_book.samples,
-  on.outside_change: catch_up("The orders were changed in another tab."),
+  on.outside_change: adopt_saved_plan("The orders were changed in another tab."),
 )
 
 // The page works from this copy of what's saved, because a proof can't see into the storage.
@@ -73,39 +77,47 @@ pub fn select(branch: Branch) { @selected = branch }
 
 pub fn choose(name: Str) { @chosen_name = name }
 
-// Returns false if the press was dropped, to catch up with another tab.
-pub fn make(change: Change) -> ignorable Bool {
+// Moves or reverses a branch, unless the sheet refuses.
+pub fn try_change(change: Change) -> ignorable Outcome {
   // The change that's asked for is the one that's carried out.
-  claim if result and changes.is_allowed(change) {
+  claim if result != :caught_up and changes.is_allowed(change) {
     @plan.sheet == changes.applied(old @current, change).saved()
   }
 
-  claim if result and not changes.is_allowed(change) { @plan == old @plan }
-  claim result or @plan != old @plan
+  claim if result != :caught_up and not changes.is_allowed(change) { @plan == old @plan }
+  claim result != :caught_up or @plan != old @plan
 
   // Rearranging the sheet never changes the orders.
-  claim if result { @plan.book == old @plan.book }
+  claim if result != :caught_up { @plan.book == old @plan.book }
 
-  if not was_up_to_date() { return false }
-  carry_out(change)
-  true
+  if catch_up() == :was_behind { return :caught_up }
+  change_or_refuse(change)
 }
 
-// This is apart from `make` because claims about calls can't span a look at the storage.
-fn carry_out(change: Change) {
+// This is apart from `try_change` because claims about calls can't span a look at the storage.
+fn change_or_refuse(change: Change) -> Outcome {
   spec was = old @current
   spec has_effect = changes.is_allowed(change) and changes.applied(was, change) != was
 
+  claim (result == :changed) == has_effect
+  claim (result == :refused) == not changes.is_allowed(change)
+  claim result != :caught_up
+
   // A change that's refused, or that moves nothing, leaves the sheet, Undo and Redo alone.
   claim if not has_effect {
-    switch_to never called and identical(@history, old @history) and @selected == old @selected
+    save_and_announce never called
+      and identical(@history, old @history)
+      and @selected == old @selected
   }
 
   claim @notice is some(shown) and shown.is_refusal == not changes.is_allowed(change)
 
-  // Any other switches to just the sheet that `applied` gives, as one step of Undo.
-  claim if has_effect { switch_to.calls.size == 1 and History.record.calls.size == 1 }
-  claim before switch_to(after, _) {
+  // Any other saves just the sheet that `applied` gives, as one step of Undo.
+  claim if has_effect {
+    save_and_announce.calls.size == 1 and History.record.calls.size == 1
+  }
+
+  claim before save_and_announce(after, _) {
     after.sheet == changes.applied(was, change).saved() and after.book == old @plan.book
   }
 
@@ -118,28 +130,27 @@ fn carry_out(change: Change) {
       is_refusal: true,
     }
 
-    return
+    return :refused
   }
 
   if after == @current {
     @notice = Notice { headline: "That’s where it already is." }
-    return
+    return :unchanged
   }
 
-  @history.record(@plan)
   @selected = match change {
     :move(move) => move.branch
     :reverse(aisle) => :aisle(aisle)
   }
 
-  switch_to(Plan { ..@plan, sheet: after.saved() }, changes.describe(change, after))
   @move_count += 1
+  record_step(Plan { ..@plan, sheet: after.saved() }, changes.describe(change, after))
 }
 
 pub fn suggest() {
   claim before advice.best_change(sheet, book) { sheet == old @current and book == old @book }
   claim any advice.best_change returned found { @notice?.offer == found?.change }
-  claim switch_to never called and identical(@history, old @history)
+  claim save_and_announce never called and identical(@history, old @history)
 
   // The effect that's promised compares this sheet with the one on offer.
   claim before changes.describe_effect(from, to) {
@@ -164,76 +175,83 @@ pub fn suggest() {
   }
 }
 
-// Fails with BadText, or returns false if the press was dropped, to catch up with another tab.
-pub fn apply_orders(text: Str) -> Bool {
+// Text that's refused fails with BadText.
+pub fn apply_orders(text: Str) -> Outcome {
   // Orders are taken whole or not at all, and never change the sheet.
   claim if fails { @plan == old @plan and identical(@history, old @history) }
-  claim if succeeds and result { order_book.parse(text) returns whole and @plan.book == whole }
-  claim if succeeds and result { @plan.sheet == old @plan.sheet }
-  claim if succeeds { result or @plan != old @plan }
+  claim if succeeds and result != :caught_up {
+    order_book.parse(text) returns whole and @plan.book == whole
+  }
+
+  claim if succeeds and result != :caught_up { @plan.sheet == old @plan.sheet }
+  claim if succeeds { result != :caught_up or @plan != old @plan }
 
   entered = order_book.parse(text)
-  if not was_up_to_date() { return false }
-  step_to(Plan { ..@plan, book: entered }, "Changed the orders")
-  true
+  if catch_up() == :was_behind { return :caught_up }
+  record_step(Plan { ..@plan, book: entered }, "Changed the orders")
 }
 
-// Fails with BadText, or returns false if the press was dropped, as `apply_orders` does.
-pub fn apply_sheet(text: Str) -> Bool {
+// Text that's refused fails with BadText.
+pub fn apply_sheet(text: Str) -> Outcome {
   // The text is followed whole or not at all, and never changes the orders.
   claim if fails { @plan == old @plan and identical(@history, old @history) }
-  claim if succeeds and result {
+  claim if succeeds and result != :caught_up {
     sheet_text.applied(old @current, text) returns wanted and @plan.sheet == wanted.saved()
   }
 
-  claim if succeeds and result { @plan.book == old @plan.book }
-  claim if succeeds { result or @plan != old @plan }
+  claim if succeeds and result != :caught_up { @plan.book == old @plan.book }
+  claim if succeeds { result != :caught_up or @plan != old @plan }
 
   after = sheet_text.applied(@current, text)
-  if not was_up_to_date() { return false }
-  step_to(Plan { ..@plan, sheet: after.saved() }, "Changed the sheet")
-  true
+  if catch_up() == :was_behind { return :caught_up }
+  record_step(Plan { ..@plan, sheet: after.saved() }, "Changed the sheet")
 }
 
-// Returns false if the press was dropped, as `make` does.
-pub fn start_over() -> ignorable Bool {
-  claim if result {
+pub fn start_over() -> ignorable Outcome {
+  claim if result != :caught_up {
     @plan == Plan { sheet: Sheet.original().saved(), book: old @plan.book }
   }
 
-  claim result or @plan != old @plan
+  claim result != :caught_up or @plan != old @plan
 
-  if not was_up_to_date() { return false }
-  step_to(Plan { ..@plan, sheet: Sheet.original().saved() }, "Back to the original sheet")
-  true
+  if catch_up() == :was_behind { return :caught_up }
+  record_step(Plan { ..@plan, sheet: Sheet.original().saved() }, "Back to the original sheet")
 }
 
-fn step_to(after: Plan, headline: Str) {
+// Every step of Undo is recorded here.
+fn record_step(after: Plan, headline: Str) -> Outcome {
   claim @plan == after
+  claim result == if after == old @plan { Outcome.unchanged } else { Outcome.changed }
 
   // The same plan is no step. Any other is one step of Undo, and withdraws what was on offer.
-  claim if after == old @plan { switch_to never called and identical(@history, old @history) }
+  claim if after == old @plan {
+    save_and_announce never called and identical(@history, old @history)
+  }
+
   claim if after != old @plan { History.record.calls.size == 1 and @notice?.offer is none }
+  claim if after != old @plan { save_and_announce.calls.size == 1 }
   claim before History<Plan>.record(_, earlier) { earlier == old @plan }
 
-  if after == @plan { return }
+  if after == @plan { return :unchanged }
   @history.record(@plan)
-  switch_to(after, headline)
+  save_and_announce(after, headline)
+  :changed
 }
 
 pub fn undo() {
-  if not was_up_to_date() { return }
+  if catch_up() == :was_behind { return }
   var earlier = copy @plan
-  if @history.undo(edit earlier) { switch_to(earlier, "Undone") }
+  if @history.undo(edit earlier) { save_and_announce(earlier, "Undone") }
 }
 
 pub fn redo() {
-  if not was_up_to_date() { return }
+  if catch_up() == :was_behind { return }
   var later = copy @plan
-  if @history.redo(edit later) { switch_to(later, "Redone") }
+  if @history.redo(edit later) { save_and_announce(later, "Redone") }
 }
 
-fn switch_to(after: Plan, headline: Str) {
+// This is apart from `record_step` because Undo and Redo save too, but record nothing.
+fn save_and_announce(after: Plan, headline: Str) {
   claim @plan == after
 
   // An offer is for one plan, and lapses with it.
@@ -244,7 +262,7 @@ fn switch_to(after: Plan, headline: Str) {
   has_new_orders = after.book != @plan.book
   if after.sheet != @plan.sheet { @saved_sheet.set(after.sheet) }
   if has_new_orders { @saved_book.set(after.book) }
-  show(after)
+  set_plan(after)
 
   // To compare the totals of different orders would say nothing about the sheet.
   detail = if has_new_orders {
@@ -256,7 +274,8 @@ fn switch_to(after: Plan, headline: Str) {
   @notice = Notice { headline: "{headline}.", detail }
 }
 
-fn show(next: Plan) {
+// This is apart from `save_and_announce` because another tab's plan is already saved.
+fn set_plan(next: Plan) {
   claim @plan == next
 
   // An order stays chosen while its name exists, and otherwise the first entered is.
@@ -269,22 +288,24 @@ fn show(next: Plan) {
   }
 }
 
-// A tab that was frozen hasn't heard what the others saved meanwhile. If so, this takes that in,
-// and the press is dropped, since it was meant for the old sheet and orders.
-fn was_up_to_date() -> Bool {
-  claim result == (@plan == old @plan)
+type Standing = was_current | was_behind
+
+// A tab that was frozen hasn't heard what the others saved meanwhile. Reading that again runs
+// `adopt_saved_plan` if it has changed, which replaces the plan and clears Undo.
+fn catch_up() -> Standing {
+  claim (result == :was_current) == (@plan == old @plan)
 
   shown = copy @plan
   @saved_sheet.read_again()
   @saved_book.read_again()
-  @plan == shown
+  if @plan == shown { :was_current } else { :was_behind }
 }
 
 // Takes in another tab's work. The history goes, or Undo would wipe that out.
-fn catch_up(headline: Str) {
+fn adopt_saved_plan(headline: Str) {
   claim not @history.can_undo() and not @history.can_redo() and @notice?.offer is none
 
-  show(Plan { sheet: @saved_sheet.value, book: @saved_book.value })
+  set_plan(Plan { sheet: @saved_sheet.value, book: @saved_book.value })
   @history.clear()
   @notice = Notice { headline }
 }
