@@ -7,17 +7,17 @@ import extra/tree_view/movable
 import extra/viewers/trees
 import ./branches
 import ./changes
-import ./commands { CommandButtons, IconButton }
+import ./commands { CommandButtons }
 import ./editor { EditSheet }
-import ./floor { Aisle }
 import ./move_bar { MoveBar }
 import ./outline_drop { own_heading_drop }
+import ./outline_folds { FoldButton }
 import ./outline_keys { move_keys }
 import ./outline_rows { BranchText }
 import ./outline_scroll { show_line }
 import ./planner
 import ./printout { Printout }
-import ./sheet { Branch, Sheet, Zone }
+import ./sheet { Branch, Sheet }
 
 // Movable remembers the row that was last dragged, and unfolds and scrolls to it whenever a later
 // change shifts it. So each drag gives its row a new id, which leaves nothing to follow.
@@ -56,22 +56,14 @@ fn is_drop_target(heading: Branch) -> Bool {
   page.exists(".drop-inside [data-branch={branches.id_of(heading)}]")
 }
 
-const headings =
-  Zone.all.map(zone => Branch.zone(zone)) + Aisle.all.map(aisle => Branch.aisle(aisle))
-
 pub view Outline() {
-  var unfolded = headings
-  live shows_bays = Aisle.all.any(aisle => {
-    @unfolded.has(:aisle(aisle)) and @unfolded.has(:zone(planner.current.zone_of(aisle)))
-  })
-
   live content = trees.from_items(items_under(planner.current, none))
   live tree = tree_view.tree(
     @content,
     selected: row_id(planner.selected),
-    open: @unfolded.map(branch => row_id(branch)),
+    open: outline_folds.unfolded.map(branch => row_id(branch)),
     selects_branches: true,
-    on.open: @unfolded = value.map(id => branch_at(id)),
+    on.open: outline_folds.unfold_only(value.map(id => branch_at(id))),
     on.select: planner.select(branch_at(value)),
   )
 
@@ -86,13 +78,13 @@ pub view Outline() {
   action end_drag(move: movable.Move) {
     overlap if running
 
-    folds_before = @unfolded
+    folds_before = outline_folds.unfolded
     outcome = drop(move)
     @drag_counts.get_or_insert(branch_at(move.id), 0) += 1
 
     // The tree takes a new id above the selected branch for a move, and unfolds the way to that.
     await next_draw()
-    if outcome != :changed { @unfolded = folds_before }
+    if outcome != :changed { outline_folds.unfold_only(folds_before) }
   }
 
   // The tree only follows the selected branch by itself when that gets a new parent.
@@ -103,20 +95,11 @@ pub view Outline() {
     await show_line(@tree, row_id(planner.selected))
   }
 
-  fn toggle_bays() {
-    if @shows_bays { @unfolded.retain(branch => branch is :zone(_)) } else { @unfolded = headings }
-  }
-
   <section class="route-sheet" aria-labelledby="sheet-title">
     <header>
       <h2 id="sheet-title">"Route sheet"</h2>
       <EditSheet/>
-      <IconButton
-        label={if @shows_bays { "Fold the bays away" } else { "Show all the bays" }}
-        on.click={toggle_bays()}
-      >
-        <Icon name={if @shows_bays { icons.fold_vertical } else { icons.unfold_vertical }}/>
-      </IconButton>
+      <FoldButton/>
       <CommandButtons/>
     </header>
     <MoveBar/>
