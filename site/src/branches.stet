@@ -3,8 +3,8 @@ import ./floor { Aisle, Bay }
 import ./goods { good_in }
 import ./sheet { Branch, Sheet, Zone }
 
-// Zones, aisles and bays share no names, so a name serves as an id.
-pub fn id_of(branch: Branch) -> Text {
+// Such as "blue", "a" or "a1". Zones, aisles and bays share none.
+pub fn slug_of(branch: Branch) -> Text {
   match branch {
     :zone(zone) => zone.name
     :aisle(aisle) => aisle.name
@@ -12,10 +12,10 @@ pub fn id_of(branch: Branch) -> Text {
   }
 }
 
-pub fn from_id(id: Str) -> Branch? {
-  if Zone.from_name(id) is some(zone) { return :zone(zone) }
-  if Aisle.from_name(id) is some(aisle) { return :aisle(aisle) }
-  :bay(try Bay.from_name(id))
+pub fn from_slug(slug: Str) -> Branch? {
+  if Zone.from_name(slug) is some(zone) { return :zone(zone) }
+  if Aisle.from_name(slug) is some(aisle) { return :aisle(aisle) }
+  :bay(try Bay.from_name(slug))
 }
 
 // The branch's name as it's written inside a sentence.
@@ -105,4 +105,6 @@ pub fn direction_of(sheet: Sheet, aisle: Aisle) -> Direction {
   if bays == aisle.bays().reversed() { :backward } else { :mixed }
 }
 
-test "an id leads back to its branch" (branch: Branch) { expect from_id(id_of(branch)) == branch }
+test "a slug leads back to its branch" (branch: Branch) {
+  expect from_slug(slug_of(branch)) == branch
+}

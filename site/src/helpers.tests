@@ -140,7 +140,7 @@ pub fn fold_at_random(tab: BrowserTab, seed: u64) -> ignorable List<Branch> {
   for branch in Aisle.all.map(aisle => Branch.aisle(aisle))
       + Zone.all.map(zone => Branch.zone(zone)) {
     if dice.below(2) != 0 { continue }
-    fold(tab, branches.id_of(branch))
+    fold(tab, branches.slug_of(branch))
     folded.push(branch)
   }
 

@@ -24,30 +24,6 @@
 header { display: flex; align-items: center; padding: 0.5rem 0.4rem 0.25rem 0.75rem }
 h2 { margin-inline-end: auto; line-height: 1 }
 
-.route-sheet :global(.tree) {
-  min-height: 0;
-  padding-bottom: 1px; /* It scrolls by whole pixels, which could fall short of the last line. */
-  border: 0;
-  border-radius: 0;
-  background: none;
-}
-
-.route-sheet :global(.tree-row) { border-radius: 0; box-shadow: inset 0 -1px var(--rule) }
-.route-sheet :global(.tree-text) { flex: 1; overflow: visible }
-
-.route-sheet :global(.tree-row[aria-selected=true]) {
-  background: var(--highlight);
-  color: inherit;
-  font-weight: inherit;
-}
-
-/* Shift alone would frame a line that the keys won't move. */
-.tree:not(.is-framed) :global(.is-current[aria-selected=false]:not(.drop-inside)) { outline: none }
-
-/* This looks like the frame that the tree draws round any other heading. */
-.drop-frame { position: absolute; inset: 0; border: 2px solid var(--ring); pointer-events: none }
-.tree:not(.is-dragging) .drop-frame { display: none }
-
 footer {
   display: grid;
   grid-template-columns: 1fr 6rem;
@@ -74,14 +50,11 @@ footer {
 @media (max-width: 30rem) {
   .route-sheet { border-width: 4px }
   h2 { font-size: 1rem }
-
-  /* The stamps need the room, and the numbers still show the nesting. */
-  .route-sheet :global(.tree-row) { --depth: 0 !important; padding-inline-end: 0.25rem }
 }
 
 @media print {
   .route-sheet { border: 0; box-shadow: none; print-color-adjust: exact }
 
   .route-sheet::before, header :global(button), footer { display: none }
-  .route-sheet :global(.move-bar), .route-sheet :global(.tree) { display: none }
+  .route-sheet :global(.move-bar) { display: none }
 }

@@ -2,7 +2,7 @@
 // Each of those has its own tests too, beside the file that handles it.
 import random
 import test_tabs { BrowserTab, css }
-import ./branches { id_of, parent_of }
+import ./branches { slug_of, parent_of }
 import ./changes
 import ./floor { Aisle }
 import ./helpers { fold, line, open_page, row, stored_sheet }
@@ -30,12 +30,12 @@ fn take_step(tab: BrowserTab, step: Step, edit marks: Marks, edit dice: random.R
   if step is :click | :fold_bays | :drag { marks.framed = none }
   match step {
     :click => {
-      tab.click(line(id_of(branch)))
+      tab.click(line(slug_of(branch)))
       marks.selected = branch
       marks.folded.retain(it => it != branch)
     }
     :fold if branch is not :bay(_) => {
-      fold(tab, id_of(branch))
+      fold(tab, slug_of(branch))
       marks.framed = none
       if marks.folded.has(branch) {
         marks.folded.retain(it => it != branch)
@@ -53,14 +53,14 @@ fn take_step(tab: BrowserTab, step: Step, edit marks: Marks, edit dice: random.R
     }
     :drag => {
       target = lines[(Int(at) + dice.below(13) - 6).clamp(0, lines.size - 1)]
-      for it in [target, branch] { tab.hover(row(id_of(it))) }
-      drag(tab, id_of(branch), [above, inside, below][dice.below(3)], id_of(target))
+      for it in [target, branch] { tab.hover(row(slug_of(it))) }
+      drag(tab, slug_of(branch), [above, inside, below][dice.below(3)], slug_of(target))
       if stored_sheet(tab) != sheet { return branch }
     }
     :frame => {
       tab.press_in(tree, key)
       marks.framed =
-        lines.first_where(it => tab.count(css(".is-current [data-branch={id_of(it)}]")) == 1)
+        lines.first_where(it => tab.count(css(".is-current [data-branch={slug_of(it)}]")) == 1)
     }
     :move_by_keys if tab.is_focused(tree) => {
       marked = marks.framed else marks.selected
@@ -110,9 +110,9 @@ test "whatever she did before, only the marked branch is moved, unfolded or scro
         marks = Marks { selected: branch, folded: marks.folded }
         unfold_above(edit marks.folded, sheet, branch)
         if step is :undo | :redo {
-          expect tab.bounding_box(row(id_of(branch))).overlaps(tab.bounding_box(tree))
+          expect tab.bounding_box(row(slug_of(branch))).overlaps(tab.bounding_box(tree))
         } else {
-          expect is_in_view(tab, id_of(branch), 768)
+          expect is_in_view(tab, slug_of(branch), 768)
         }
       }
 

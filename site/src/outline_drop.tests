@@ -1,6 +1,6 @@
 import random
 import test_tabs { BrowserTab, becomes_true, css, wait }
-import ./branches { id_of }
+import ./branches { slug_of }
 import ./changes
 import ./floor { Aisle }
 import ./helpers {
@@ -237,7 +237,7 @@ test "wherever it starts, a branch that's dragged up onto a heading that can hol
       }
 
       share = [0.3, inside, 0.7][dice.below(3)]
-      drop_on_heading(tab, id_of(branch), id_of(heading), by_finger: by_finger, share: share)
+      drop_on_heading(tab, slug_of(branch), slug_of(heading), by_finger: by_finger, share: share)
       wanted = changes.applied(sheet, :move(Move { branch, into: heading, at: 0 }))
       expect stored_sheet(tab) == wanted
       if wanted != sheet { tab.click("Undo") }

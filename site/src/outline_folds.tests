@@ -1,5 +1,4 @@
 import test_tabs { css }
-import ./floor { Aisle }
 import ./helpers {
   aisle_order, apply_orders, apply_sheet, bays_shown, fold, fold_at_random, line, line_text, notice,
   open_page, selected_lines, stored_sheet, totals,

@@ -1,10 +1,11 @@
 // The keys that move a branch. Left to itself, the tree would move its current line, which a mouse
 // can leave anywhere with nothing to mark it.
 import browser
-import page
-import extra/tree_view/movable
+import ./branch_tree { Step, branch_tree }
+import ./changes
+import ./planner
 
-table step_for(key: Str) -> movable.Step? {
+table step_for(key: Str) -> Step? {
   "ArrowUp"    => :up
   "ArrowDown"  => :down
   "ArrowLeft"  => :outward
@@ -20,15 +21,16 @@ fn goes_to_line(key: KeyboardEvent) -> Bool {
     or key.key.char_count() == 1
 }
 
-pub helper move_keys(on.step: movable.Step) {
+pub helper move_keys(tree: branch_tree) {
   // Whether she has reached the tree's current line with the keyboard, since she last pointed at
   // it.
   pub var is_framed = false
 
-  pub fn listen(tree: HTMLElement) {
-    tree.on_keydown(key => press(key), capture: true)
-    tree.on_pointerdown(_ => @is_framed = false, capture: true)
-    tree.on_focus(_ => @is_framed = page.exists(".tree:focus-visible"))
+  pub fn listen() {
+    rows = tree.scroller()
+    rows.on_keydown(key => press(key), capture: true)
+    rows.on_pointerdown(_ => @is_framed = false, capture: true)
+    rows.on_focus(_ => @is_framed = tree.scroller().matches(":focus-visible"))
   }
 
   fn press(key: KeyboardEvent) {
@@ -36,7 +38,13 @@ pub helper move_keys(on.step: movable.Step) {
     if key.alt_key and key.shift_key and step_for(key.key) is some(step) {
       key.prevent_default()
       key.stop_propagation()
-      on.step(step)
+      move_marked(step)
     }
+  }
+
+  fn move_marked(step: Step) {
+    marked = if @is_framed { tree.current_branch() } else { planner.selected }
+    to = tree.after_step(marked, step) else return
+    planner.try_change(:move(changes.dropped(planner.current, marked, to.into, to.before)))
   }
 }

@@ -1,5 +1,4 @@
 import test_tabs { css }
-import ./floor { Aisle }
 import ./helpers {
   aisle_order, bays_shown, first_bays, fold, line, notice, open_page, selected_lines, totals,
 }

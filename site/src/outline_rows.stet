@@ -7,7 +7,7 @@ import ./planner
 import ./sheet { Branch }
 
 pub view BranchText(branch: Branch, is_folded: Bool = false) {
-  <span class="line" data-branch={branches.id_of(branch)}>
+  <span class="line" data-branch={branches.slug_of(branch)}>
     <span class="line-number">"{branches.number_of(planner.current, branch)} "</span>
     match branch {
       :zone(zone) => <span class="zone-name zone-{zone.name}">{zone.title}</span>

@@ -1,20 +1,32 @@
-// Bringing a line of the outline into view.
+// Bringing a moved branch's line into view.
 import browser
-import extra/tree_view
-import extra/viewers/trees
+import ./branch_tree { branch_tree }
+import ./planner
+import ./sheet { Branch }
+
+// This draws nothing. The tree only follows the selected branch by itself when that gets a new
+// parent.
+pub view FollowMoves(tree: branch_tree) {
+  task follow {
+    run while planner.move_count > 0
+    restart on planner.move_count
+
+    await show_line(tree, planner.selected)
+  }
+}
 
 // Unfolds what hides the line, and scrolls to it. Call it before the change is drawn.
-pub fn show_line(tree: tree_view.tree, id: Str) {
-  outline = document.element("div.tree")
+fn show_line(tree: branch_tree, branch: Branch) {
+  outline = tree.scroller()
   top = outline.get_bounding_client_rect().top
   await next_draw()
-  tree.go_to(trees.find(tree.shown, id) else panic("every branch is in the tree"))
+  tree.go_to(branch)
   await next_draw()
 
   // Where the window cuts the outline off, the tree scrolls the page, which takes the buttons from
   // under her finger. So put the page back, and scroll the outline further instead.
   window.scroll_by(0, outline.get_bounding_client_rect().top - top)
-  line = document.element("div.tree-row.is-current")
+  line = tree.row_of(tree.current_branch()) else panic("the current line is drawn")
   frame = outline.get_bounding_client_rect()
   height = F64(window.inner_height)
   outline.scroll_by(0, overhang(line, max(frame.top, 0.0), min(frame.bottom, height)))

@@ -2,7 +2,7 @@
 import random
 import test_tabs { css, role }
 import ./advice
-import ./branches { id_of, number_of }
+import ./branches { slug_of, number_of }
 import ./changes
 import ./helpers {
   aisle_order, apply_orders, bays_shown, first_bays, fold_at_random, line, line_text, open_page,
@@ -110,7 +110,7 @@ test "whichever button moves a branch, its line comes into view, and no other fo
     })
 
     var moved = movers[dice.below(movers.size)]
-    tab.click(line(id_of(moved)))
+    tab.click(line(slug_of(moved)))
     var folded = fold_at_random(tab, seed)
     tab.resize(width, height)
     tab.scroll_by(tree, 0.0, F64(dice.below(3) * 100))
@@ -131,7 +131,7 @@ test "whichever button moves a branch, its line comes into view, and no other fo
     }
 
     after = stored_sheet(tab)
-    expect after != sheet and is_in_view(tab, id_of(moved), height)
+    expect after != sheet and is_in_view(tab, slug_of(moved), height)
     expect selected_lines(tab) == [number_of(after, moved)] and tab.bounding_box("Up").y == place.y
     tab.resize(1400, 1400)
     unfold_above(edit folded, after, moved)

@@ -315,7 +315,7 @@ fn take_step(tab: BrowserTab, step: Step) {
     :apply(text) => helpers.apply_orders(tab, text)
     :paste(sheet) => helpers.apply_sheet(tab, sheet_text.write(sheet))
     :down(branch) => {
-      tab.click(line(branches.id_of(branch)))
+      tab.click(line(branches.slug_of(branch)))
       if tab.is_enabled("Down") { tab.click("Down") }
     }
     :leave_aisle(bay) => {
