@@ -1,11 +1,25 @@
 import test_tabs { css }
 import ./floor { Bay }
 import ./goods { good_in }
-import ./helpers { apply_orders, fold_at_random, open_page, random_sheet, reload_with, stack }
+import ./helpers {
+  apply_orders, fold_at_random, notice, open_page, random_sheet, reload_with, stack, totals,
+}
 import ./order_book { samples }
 import ./picking
 
 with test_tabs
+
+test "the example in README.md runs as shown" {
+  stamp = css("[data-branch=a1] .stamp")
+  tab = open_page()
+  apply_orders(tab, "Deli: A1x2 B1x2\nKiosk: A1 F2\nBakery: C1x2 C4")
+  expect totals(tab) == ["5 → 5", "176 → 176 m"] and tab.texts(stamp) == ["3 crushed by B1 F2"]
+  tab.click(helpers.line("b"))
+  tab.click("Up")
+  expect notice(tab) == "Moved aisle B to line 1.1, in Blue zone. 2 fewer crushed, same distance."
+  expect totals(tab) == ["5 → 3 −2", "176 → 176 m"] and tab.texts(stamp) == ["Crushed by F2"]
+  expect tab.texts(css("[aria-label=Deli] dd"))[0] == "2 → 0 −2"
+}
 
 test "the page fits narrow screens" {
   tab = open_page()
