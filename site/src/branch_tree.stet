@@ -1,5 +1,5 @@
-// Stet's tree_view and movable, in terms of branches. No other part of the page knows their rows' ids,
-// or their class names, which are here and in branch_tree.css. So look here after a change of toolchain.
+// Stet's tree_view and movable, in terms of branches. The ids of their rows and the names of their
+// classes are used only here and in branch_tree.css, so look here after a change of toolchain.
 import browser
 import extra/tree_view
 import extra/tree_view/movable
